@@ -1,0 +1,13 @@
+# Notes
+
+## Open questions
+- **What is "risk"?** It's taken to be a standard deviation, the square root of the variance. An exposure's amounts already include each series' volatility, since a correlation table has none.
+- **How close must the entries be?** SPEC.md only bounds the sample exposures' risks, which would leave the rest of the table free to be anything. So the caller also gives a bound on each correlation, and can turn it off.
+
+## Rules that must always hold
+1. A restored table is exactly symmetric, and has exactly 1 on its diagonal.
+2. A restored table never gives a negative variance, for any exposure at all.
+3. If encoding succeeds, the risk of each exposure that I supplied is within my tolerance, in the table that I get back from the bytes.
+4. Each name stays with its own row, even if series are added, dropped or reordered from one day to the next.
+5. Damaged bytes, or the wrong table for yesterday, are refused. They don't crash my program or give me another table.
+6. Reusing yesterday's vectors never lets errors build up: each day is held to that day's table.
