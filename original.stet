@@ -1,0 +1,67 @@
+// A correlation table as the caller has it, before it's packed.
+
+import math
+import ./exposure { Exposure, Weights }
+import ./names { Names }
+import ./problem { Problem }
+
+// Programs that estimate correlations leave rounding errors, such as 0.9999999999999998 on the
+// diagonal. This allows for those, even from single precision.
+const rounding_slack = 1e-6
+
+// It may imply negative variances, as a table whose entries were rounded separately often does.
+pub type Table { internal readonly series: Names, entries: List<F64> }
+  where entries.size == series.list.size * series.list.size
+
+pub fn Table.new(names: [Text], rows: [List<F64>]) -> Table fails Problem {
+  claim if succeeds { result.names() == names }
+
+  series = Names.new(names)
+  if rows.size != names.size or rows.any(row => row.size != names.size) { fail :wrong_size }
+
+  var entries = List<F64>()
+  for i, row in rows {
+    for j, entry in row {
+      excess = if i == j { (entry - 1.0).abs() } else { entry.abs() - 1.0 }
+      if entry.is_nan() or excess > rounding_slack { fail :bad_correlation(names[i], names[j]) }
+      if j < i and (entry - rows[j][i]).abs() > rounding_slack {
+        fail :not_symmetric(names[j], names[i])
+      }
+    }
+
+    entries.extend(row)
+  }
+
+  Table { series, entries }
+}
+
+pub fn Table.names(self) -> [Text] { @series.list }
+
+pub fn Table.size(self) -> Size { @series.list.size }
+
+pub fn Table.row(self, row: Size) -> [F64] {
+  require row < @size()
+
+  @entries.chunk(row, @size())
+}
+
+// Returns the standard deviation of the exposure's gain.
+pub fn Table.risk(self, exposure: Exposure) -> F64 fails Problem {
+  weights = Weights.of(exposure, @series)
+  variance = @variance_of(weights)
+  if variance < 0.0 { fail :negative_variance(exposure.name) }
+  weights.risk(variance)
+}
+
+// The sums are exact, since a good hedge's variance is a small difference of large terms.
+internal fn Table.variance_of(self, weights: Weights) -> F64 {
+  amounts = weights.terms.map(term => term.weight)
+  var entries = List.filled(amounts.size, 0.0), total = math.ExactSum.new()
+  for term in weights.terms {
+    row = @row(term.row)
+    for at, other in weights.terms { entries[at] = row[other.row] }
+    total.add_product(term.weight, math.exact_dot(entries, amounts))
+  }
+
+  total.value()
+}
