@@ -5,8 +5,10 @@ pub module
 
 import ./exposure
 import ./original
+import ./packed
 import ./problem
 
 pub type Exposure = exposure.Exposure
+pub type PackedTable = packed.PackedTable
 pub type Problem = problem.Problem
 pub type Table = original.Table

@@ -1,0 +1,137 @@
+// A correlation table that's stored as one direction vector for each series.
+//
+// A series is the sum of some shared factors, each times a loading, and of a variation of its own
+// that brings its variance up to 1. So the correlation of two series is the dot product of their
+// vectors, and a variance is a sum of squares. That holds for any vectors that are no longer than
+// 1, however coarsely they were rounded.
+
+import ./exposure { Exposure, Weights }
+import ./names { Names }
+import ./problem { Problem }
+
+// Loadings are whole numbers of 1 / unit. This is the finest scale at which an F64 holds every dot
+// product exactly, so that no rounding can make an entry invalid after all.
+pub const unit = 1 << 26
+pub const unit_squared = unit * unit
+
+pub type Loading = i32 where -unit <= it <= unit
+
+// Factors past the end of the list have a loading of 0.
+pub type Vector { pub readonly loadings: List<Loading>, pub readonly length_squared: Int }
+  where 0 <= length_squared <= unit_squared
+  claim @length_squared == overlap(@loadings, @loadings, @loadings.size)
+
+// The dot product over the first few factors.
+pub spec fn overlap(a: [Loading], b: [Loading], factors: Int) -> Int {
+  if factors <= 0 { return 0 }
+  overlap(a, b, factors - 1) + loading_at(a, factors - 1) * loading_at(b, factors - 1)
+}
+
+pub spec fn loading_at(loadings: [Loading], factor: Int) -> Int {
+  if 0 <= factor < loadings.size { loadings[factor] } else { 0 }
+}
+
+pub fn Vector.zero() -> Vector { Vector { loadings: [], length_squared: 0 } }
+
+// Returns none if the vector is longer than 1.
+pub fn Vector.of(take loadings: List<Loading>) -> Vector? {
+  while loadings.last() == 0 { _ = loadings.pop() }
+
+  var length_squared = 0
+  for factor, loading in loadings {
+    invariant length_squared == overlap(loadings, loadings, factor)
+
+    length_squared += Int(loading) * loading
+    if length_squared > unit_squared { return none }
+  }
+
+  Vector { loadings, length_squared }
+}
+
+pub fn Vector.at(self, factor: Size) -> Int {
+  if factor < @loadings.size { @loadings[factor] } else { 0 }
+}
+
+// The share of a series' variance that no factor explains.
+pub fn Vector.own_variance(self) -> F64 { F64(unit_squared - @length_squared) / F64(unit_squared) }
+
+simd fn Vector.dot(self, other: Vector) -> Int {
+  var total = 0
+  for factor in 0..min(@loadings.size, other.loadings.size) {
+    total += Int(@loadings[factor]) * other.loadings[factor]
+  }
+
+  total
+}
+
+pub type PackedTable { internal readonly series: Names, internal readonly vectors: List<Vector> }
+  where vectors.size == series.list.size
+
+internal fn PackedTable.of(take series: Names, take vectors: List<Vector>) -> PackedTable {
+  require vectors.size == series.list.size
+
+  PackedTable { series, vectors }
+}
+
+// A table with no series, which stands for yesterday's on the first day of an archive.
+pub fn PackedTable.empty() -> PackedTable { PackedTable { series: Names.empty(), vectors: [] } }
+
+pub fn PackedTable.names(self) -> [Text] { @series.list }
+
+pub fn PackedTable.size(self) -> Size { @vectors.size }
+
+pub fn PackedTable.row_of(self, name: Str) -> Size? { @series.row_of(name) }
+
+// The number of shared factors, which is the length of the longest list of loadings.
+pub fn PackedTable.factor_count(self) -> Size {
+  var count: Size = 0
+  for vector in @vectors { count = max(count, vector.loadings.size) }
+  count
+}
+
+pub fn PackedTable.entry(self, row: Size, column: Size) -> F64 {
+  require row < @size(), column < @size()
+
+  if row == column { return 1.0 }
+  F64(@vectors[row].dot(@vectors[column])) / F64(unit_squared)
+}
+
+// Returns none if the table lacks either series.
+pub fn PackedTable.correlation(self, a: Str, b: Str) -> F64? {
+  @entry(try @row_of(a), try @row_of(b))
+}
+
+// Writes out the whole table, in the order of `names`.
+pub fn PackedTable.rows(self) -> List<List<F64>> {
+  List.filled_by(@size(), row => List.filled_by(@size(), column => @entry(row, column)))
+}
+
+// Returns the standard deviation of the exposure's gain, straight from the vectors.
+pub fn PackedTable.risk(self, exposure: Exposure) -> F64 fails Problem {
+  weights = Weights.of(exposure, @series)
+  weights.risk(@variance_of(weights))
+}
+
+// The same, for one amount for each series, in the order of `names`.
+pub fn PackedTable.risk_by_row(self, amounts: [F64]) -> F64 fails Problem {
+  weights = Weights.by_row(amounts, @series)
+  weights.risk(@variance_of(weights))
+}
+
+internal simd fn PackedTable.variance_of(self, weights: Weights) -> F64 {
+  var totals = List.filled(@factor_count(), 0.0), variance = 0.0
+  for term in weights.terms {
+    vector = @vectors[term.row]
+    add_scaled(edit totals, vector.loadings, term.weight / F64(unit))
+    variance += term.weight * term.weight * vector.own_variance()
+  }
+
+  for total in totals { variance += total * total }
+  variance
+}
+
+inline fn add_scaled(edit totals: [F64], loadings: [Loading], scale: F64) {
+  require loadings.size <= totals.size
+
+  for factor, loading in loadings { totals[factor] += scale * F64(loading) }
+}
