@@ -3,12 +3,24 @@
 
 pub module
 
+import ./archive
 import ./exposure
 import ./original
 import ./packed
 import ./problem
 
+pub type DecodeError = archive.DecodeError
 pub type Exposure = exposure.Exposure
 pub type PackedTable = packed.PackedTable
 pub type Problem = problem.Problem
 pub type Table = original.Table
+
+// Restores a table. If the bytes build on an earlier table, `yesterday` has to be that one.
+// Otherwise it's ignored.
+pub fn decode(bytes: [u8], yesterday: PackedTable = PackedTable.empty()) -> PackedTable
+    fails DecodeError {
+  archive.read(bytes, yesterday)
+}
+
+// Whether the bytes build on an earlier table, which then has to be kept too.
+pub fn needs_yesterday(bytes: [u8]) -> Bool fails DecodeError { archive.needs_yesterday(bytes) }

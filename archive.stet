@@ -1,0 +1,248 @@
+// The bytes of one day's table:
+//
+//   3 bytes   "CT" and the format's version, which is 1
+//   1 byte    1 if the table builds on yesterday's, or else 0
+//   8 bytes   only if it does: the start of a SHA-256 of yesterday's names and vectors
+//   …         range-coded: the number of series, the number of factors, and then each series
+//   4 bytes   the CRC-32 of all the rest, lowest byte first
+//
+// A series is its name and then its Change, so the two can't come apart. A new name is spelled out,
+// and starts from the zero vector. One of yesterday's is written as how far its row there is from
+// the row after the last such name, and starts from yesterday's vector. A Change is one bit if it's
+// empty. Otherwise its level follows, less the last one written, and a code for each factor.
+
+must not panic
+
+import crc
+import sha256
+import ./names { Names }
+import ./packed { Loading, PackedTable, Vector, unit }
+import ./range_coder { NumberOdds, Odds, Reader, Unreadable, Writer }
+
+const signature = "CT"
+const version = 1
+const fingerprint_size = 8
+
+// A step at this level is as long as the longest vector.
+pub const coarsest_level = 26
+
+pub type Level = Int where 0 <= it <= coarsest_level
+pub type Code = Int where -2 * unit <= it <= 2 * unit
+
+// Moves each of a vector's loadings by its code times 2^level.
+pub data Change { level: Level, codes: List<Code> }
+
+pub fn Change.empty() -> Change { Change { level: coarsest_level, codes: [] } }
+
+// Returns none if the vector would be longer than 1.
+pub fn Change.applied_to(self, base: Vector) -> Vector? {
+  var loadings = List<Loading>()
+  for factor in 0..max(base.loadings.size, @codes.size) {
+    loading = base.at(factor) + @code(factor) * (1 << @level)
+    if loading < -unit or loading > unit { return none }
+    loadings.push(i32(loading))
+  }
+
+  Vector.of(loadings)
+}
+
+fn Change.code(self, factor: Size) -> Code {
+  if factor < @codes.size { @codes[factor] } else { 0 }
+}
+
+pub type DecodeError = not_a_table | unknown_version(u8) | damaged | wrong_yesterday
+
+DecodeError is Shown {
+  fn text(self) -> Text {
+    match self {
+      :not_a_table => "the bytes aren't a packed correlation table"
+      :unknown_version(number) => "the table is in version {number} of the format, which is unknown"
+      :damaged => "the table's bytes are damaged or incomplete"
+      :wrong_yesterday => "the table builds on an earlier one, which isn't the one that was given"
+    }
+  }
+}
+
+pub fn write(names: [Text], changes: [Change], yesterday: PackedTable) -> List<u8> {
+  require changes.size == names.size
+
+  var factors: Size = 0
+  for change in changes {
+    if change.codes.find_last_where(code => code != 0) is some(last) {
+      factors = max(factors, last + 1)
+    }
+  }
+
+  var writer = Writer.new(), model = Model {}
+  writer.number(edit model.sizes, names.size)
+  writer.number(edit model.sizes, factors)
+  for row, name in names {
+    model.write_name(edit writer, name, yesterday)
+    model.write_change(edit writer, changes[row], factors)
+  }
+
+  builds_on_yesterday = names.any(name => yesterday.row_of(name) is not none)
+  var bytes = copy signature.bytes
+  bytes.extend([version, u8(Int(builds_on_yesterday))])
+  if builds_on_yesterday { bytes.extend(fingerprint(yesterday)[..fingerprint_size]) }
+  bytes.append(writer.finish())
+  bytes.put_le32(crc.crc32(0, bytes))
+  bytes
+}
+
+pub fn read(bytes: [u8], yesterday: PackedTable) -> PackedTable fails DecodeError {
+  (expected, body) = open(bytes)
+  if expected.is_empty() { return read_body(body, PackedTable.empty()) }
+  if expected != fingerprint(yesterday)[..fingerprint_size] { fail DecodeError.wrong_yesterday }
+  read_body(body, yesterday)
+}
+
+// Whether the bytes can only be decoded with the table that they were encoded against.
+pub fn needs_yesterday(bytes: [u8]) -> Bool fails DecodeError { not open(bytes).0.is_empty() }
+
+// Checks the header and the checksum. Returns yesterday's fingerprint, which is empty if the table
+// stands alone, and the range-coded part.
+fn open(bytes: [u8]) -> ([u8], [u8]) fails DecodeError {
+  if not bytes.starts_with(signature) { fail DecodeError.not_a_table }
+  if bytes.size < 8 { fail DecodeError.damaged }
+  if bytes[2] != version { fail DecodeError.unknown_version(bytes[2]) }
+
+  end = bytes.size - 4
+  if bytes.load_le32(end) != crc.crc32(0, bytes[..end]) or bytes[3] > 1 { fail DecodeError.damaged }
+  start = 4 + Int(bytes[3]) * fingerprint_size
+  if start > end { fail DecodeError.damaged }
+  (bytes[4..start], bytes[start..end])
+}
+
+// Nothing is reserved for the counts that the input gives, so memory only grows as bytes are read.
+fn read_body(body: [u8], yesterday: PackedTable) -> PackedTable fails DecodeError {
+  {
+    var reader = Reader.new(body), model = Model {}
+    var names = Names.empty(), vectors = List<Vector>()
+    count = reader.number(edit model.sizes)
+    factors = reader.number(edit model.sizes)
+    for _ in 0..count {
+      invariant vectors.size == names.list.size
+
+      (name, base) = model.read_name(edit reader, yesterday)
+      change = model.read_change(edit reader, factors)
+      vector = change.applied_to(base) else fail Unreadable {}
+      if not names.add(name) { fail Unreadable {} }
+      vectors.push(vector)
+    }
+
+    if not reader.is_at_end() { fail Unreadable {} }
+    PackedTable.of(names, vectors)
+  } catch Unreadable(_) {
+    fail DecodeError.damaged
+  }
+}
+
+fn fingerprint(packed: PackedTable) -> [u8; 32] {
+  var bytes = List<u8>()
+  for row, name in packed.names() {
+    loadings = packed.vectors[row].loadings
+    bytes.put_le64(u64(name.size))
+    bytes.extend(name)
+    bytes.put_le64(u64(loadings.size))
+    for loading in loadings { bytes.put_le32(u32.wrap(loading)) }
+  }
+
+  sha256.sha256(bytes)
+}
+
+// A running mean of codes' or moves' sizes, in sixteenths.
+type Mean = Int where 0 <= it <= 16 * 2 * unit
+
+// All that the writer and the reader learn from the series so far. They have to learn it alike.
+type Model {
+  sizes: NumberOdds = NumberOdds.new(),
+  is_new: Odds = Odds.new(),
+  row_jumps: NumberOdds = NumberOdds.new(),
+  next_old_row: Size = 0,
+  is_empty: Odds = Odds.new(),
+  level_jumps: NumberOdds = NumberOdds.new(),
+  level: Level = coarsest_level,
+
+  // A code's odds are chosen by how large it's expected to be. That's judged from the last few
+  // codes, and from how far other series moved along its factor.
+  codes: [NumberOdds; 33] = [NumberOdds.new(); 33],
+  recent_codes: Mean = 0,
+  factor_moves: List<Mean> = [],
+}
+
+fn Model.write_name(edit self, edit writer: Writer, name: Str, yesterday: PackedTable) {
+  old_row = yesterday.row_of(name)
+  writer.bit(edit @is_new, old_row is none)
+  if old_row is some(row) {
+    writer.signed(edit @row_jumps, row - @next_old_row)
+    @next_old_row = row + 1
+  } else {
+    writer.number(edit @sizes, name.size)
+    for byte in name.bytes { writer.byte(byte) }
+  }
+}
+
+// Returns a series' name, and the vector that it starts from.
+fn Model.read_name(edit self, edit reader: Reader, yesterday: PackedTable) -> (Text, Vector) {
+  if reader.bit(edit @is_new) {
+    var bytes = List<u8>()
+    for _ in 0..reader.number(edit @sizes) { bytes.push(reader.byte()) }
+    name = bytes.into_text() else fail Unreadable {}
+    return (name, Vector.zero())
+  }
+
+  row = @next_old_row + reader.signed(edit @row_jumps)
+  if row < 0 or row >= yesterday.size() { fail Unreadable {} }
+  @next_old_row = row + 1
+  (yesterday.names()[row], yesterday.vectors[row])
+}
+
+fn Model.write_change(edit self, edit writer: Writer, change: Change, factors: Size) {
+  is_empty = change.codes.all(code => code == 0)
+  writer.bit(edit @is_empty, is_empty)
+  if is_empty { return }
+
+  writer.signed(edit @level_jumps, change.level - @level)
+  @level = change.level
+  for factor in 0..factors {
+    class = @code_class(factor)
+    writer.signed(edit @codes[class], change.code(factor))
+    @learn_code(factor, change.code(factor))
+  }
+}
+
+fn Model.read_change(edit self, edit reader: Reader, factors: Size) -> Change {
+  if reader.bit(edit @is_empty) { return Change.empty() }
+
+  @level = Level.of(@level + reader.signed(edit @level_jumps)) else fail Unreadable {}
+  var codes = List<Code>()
+  for factor in 0..factors {
+    class = @code_class(factor)
+    code = Code.of(reader.signed(edit @codes[class])) else fail Unreadable {}
+    @learn_code(factor, code)
+    codes.push(code)
+  }
+
+  Change { level: @level, codes }
+}
+
+fn Model.code_class(self, factor: Size) -> Int {
+  claim 0 <= result <= 32
+
+  from_factor = if @factor_moves.get(factor) is some(mean) { mean >> @level } else { @recent_codes }
+  u64((from_factor + @recent_codes) / 2).bit_width()
+}
+
+fn Model.learn_code(edit self, factor: Size, code: Code) {
+  @recent_codes = (3 * @recent_codes + 16 * code.abs()) / 4
+
+  // A longer move would leave any vector too long, so it only comes from bytes that will be
+  // refused.
+  move = 16 * min(code.abs() * (1 << @level), 2 * unit)
+  if factor < @factor_moves.size {
+    @factor_moves[factor] = (7 * @factor_moves[factor] + move) / 8
+  } else {
+    @factor_moves.push(move)
+  }
+}

@@ -1,0 +1,91 @@
+const quarter = 24  // The level at which a step is 0.25.
+
+fn quarters(codes: [Code]) -> Change { Change { level: quarter, codes } }
+
+fn monday_bytes() -> List<u8> {
+  changes = [quarters([4]), quarters([2, 2]), quarters([0, -3])]
+  write(["brent", "bunker", "yen ¥"], changes, PackedTable.empty())
+}
+
+fn monday() -> PackedTable { read(monday_bytes(), PackedTable.empty()) }
+
+// Drops bunker, adds euro, moves yen's vector and keeps brent's.
+fn tuesday_bytes() -> List<u8> {
+  write(["yen ¥", "euro", "brent"], [quarters([1, 1]), quarters([-2]), Change.empty()], monday())
+}
+
+fn with_checksum(bytes: [u8]) -> List<u8> { concat([bytes, crc.crc32(0, bytes).le_bytes()]) }
+
+test "a table that stands alone" {
+  expect not needs_yesterday(monday_bytes())
+  expect monday().names() == ["brent", "bunker", "yen ¥"]
+  expect monday().rows() == [[1.0, 0.5, 0.0], [0.5, 1.0, -0.375], [0.0, -0.375, 1.0]]
+  expect read(monday_bytes(), monday()).rows() == monday().rows()
+}
+
+test "a series starts from yesterday's vector of the same name" {
+  expect needs_yesterday(tuesday_bytes())
+  tuesday = read(tuesday_bytes(), monday())
+  expect tuesday.names() == ["yen ¥", "euro", "brent"]
+  expect tuesday.rows() == [[1.0, -0.125, 0.25], [-0.125, 1.0, -0.5], [0.25, -0.5, 1.0]]
+}
+
+test "any other table for yesterday is refused" {
+  changes = [quarters([4]), quarters([2, 2]), quarters([0, -3])]
+  empty = PackedTable.empty()
+  swapped = read(write(["bunker", "brent", "yen ¥"], changes, empty), empty)
+  nudge = Change { level: 0, codes: [1] }
+  nudged =
+    read(write(monday().names(), [Change.empty(), nudge, Change.empty()], monday()), monday())
+  for other in [empty, swapped, nudged] {
+    expect read(tuesday_bytes(), other) fails :wrong_yesterday
+  }
+}
+
+test "reading gives the vectors that the changes make" (rows: List<(Text, Level, List<i16>)>) {
+  var names = Names.empty(), changes = List<Change>(), vectors = List<Vector>()
+  for (name, level, codes) in rows {
+    change = Change { level, codes: codes.map(code => Code(code)) }
+    vector = change.applied_to(Vector.zero()) else continue
+    if not names.add(name) { continue }
+    changes.push(change)
+    vectors.push(vector)
+  }
+
+  restored = read(write(names.list, changes, PackedTable.empty()), PackedTable.empty())
+  expect restored.names() == names.list
+  for row, vector in vectors { expect restored.vectors[row].loadings == vector.loadings }
+}
+
+test "a flipped bit, a missing end or an extra byte is refused" {
+  bytes = tuesday_bytes()
+  yesterday = monday()
+  for bit in 0..8 * bytes.size {
+    var flipped = copy bytes
+    flipped[bit / 8] ^= u8(1) << (bit % 8)
+    expect read(flipped, yesterday) fails _
+  }
+
+  for size in 2..bytes.size { expect read(bytes[..size], yesterday) fails :damaged }
+  expect read(bytes + [0], yesterday) fails :damaged
+  expect read("name,brent", yesterday) fails :not_a_table
+  expect read(with_checksum(['C', 'T', 2, 0]), yesterday) fails :unknown_version(2)
+}
+
+test "bytes with a good checksum still can't hold a long vector or a repeated name" {
+  empty = PackedTable.empty()
+  expect read(write(["a"], [quarters([3, 3])], empty), empty) fails :damaged
+  expect read(write(["brent"], [quarters([1])], monday()), monday()) fails :damaged
+  expect read(write(["a", "a"], [quarters([1]), quarters([2])], empty), empty) fails :damaged
+}
+
+test "a huge count with nothing behind it is refused" {
+  (count, factors) = each((1 << 50, 0), (1, 1 << 50))
+  var writer = Writer.new(), model = Model {}
+  writer.number(edit model.sizes, count)
+  writer.number(edit model.sizes, factors)
+  model.write_name(edit writer, "a", PackedTable.empty())
+  model.write_change(edit writer, quarters([1]), 1)
+  bytes = with_checksum(concat([['C', 'T', 1, 0], writer.finish()]))
+  expect read(bytes, PackedTable.empty()) fails :damaged
+}
