@@ -42,4 +42,8 @@ pub fn Weights.by_row(amounts: [F64], names: Names) -> Weights fails Problem {
 }
 
 // Turns the variance of the terms into a risk in the caller's units.
-pub fn Weights.risk(self, variance: F64) -> F64 { variance.sqrt().ldexp(@exponent) }
+pub fn Weights.risk(self, variance: F64) -> F64 fails Problem {
+  risk = variance.sqrt().ldexp(@exponent)
+  if risk == F64.infinity() { fail :risk_overflows }
+  risk
+}

@@ -48,13 +48,12 @@ pub fn Table.row(self, row: Size) -> [F64] {
 // Returns the standard deviation of the exposure's gain.
 pub fn Table.risk(self, exposure: Exposure) -> F64 fails Problem {
   weights = Weights.of(exposure, @series)
-  variance = @variance_of(weights)
-  if variance < 0.0 { fail :negative_variance(exposure.name) }
-  weights.risk(variance)
+  weights.risk(@variance_of(weights) else fail :negative_variance(exposure.name))
 }
 
-// The sums are exact, since a good hedge's variance is a small difference of large terms.
-internal fn Table.variance_of(self, weights: Weights) -> F64 {
+// Returns none if the variance is negative. The sums are exact, since a good hedge's variance is a
+// small difference of large terms.
+internal fn Table.variance_of(self, weights: Weights) -> F64? {
   amounts = weights.terms.map(term => term.weight)
   var entries = List.filled(amounts.size, 0.0), total = math.ExactSum.new()
   for term in weights.terms {
@@ -63,5 +62,8 @@ internal fn Table.variance_of(self, weights: Weights) -> F64 {
     total.add_product(term.weight, math.exact_dot(entries, amounts))
   }
 
-  total.value()
+  // Rounding in the entries can leave a perfect hedge's variance just under 0.
+  variance = total.value()
+  gross = math.sum_of(amounts, amount => amount.abs())
+  if variance < -rounding_slack * gross * gross { none } else { max(variance, 0.0) }
 }

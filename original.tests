@@ -51,3 +51,11 @@ test "an impossible table is accepted, but has no risk where its variance is neg
   spread = Exposure { name: "spread", amounts: [("a", -1.8), ("b", 1.0), ("c", 1.0)] }
   expect impossible.risk(spread) fails :negative_variance("spread")
 }
+
+test "a perfect hedge has no risk, even if rounding makes its variance negative" {
+  expect pair(1.0000000000000002).risk(holding(1.0, -1.0)) == 0.0
+}
+
+test "a risk that doesn't fit in a float is refused" {
+  expect pair(1.0).risk(holding(1e308, 1e308)) fails :risk_overflows
+}

@@ -2,23 +2,33 @@
 
 pub type Problem =
   | repeated_name(Text)
-  | wrong_size                   // The table doesn't have one row and one column for each name.
-  | bad_correlation(Text, Text)  // It's outside -1 to 1, or a diagonal entry isn't 1.
+  | wrong_size
+  | bad_correlation(Text, Text)
   | not_symmetric(Text, Text)
   | unknown_series(Text)
-  | bad_amount(Text)         // This series' amount is infinite or NaN.
-  | negative_variance(Text)  // The original table gives this exposure no risk to preserve.
+  | bad_amount(Text)
+  | risk_overflows
+  | negative_variance(Text)
+  | bad_tolerance
+  | names_differ
+  | risk_missed(Text)
+  | correlation_missed(Text, Text)
 
 Problem is Shown {
   fn text(self) -> Text {
     match self {
       :repeated_name(name) => "two series are named {name}"
-      :wrong_size => "the table needs one row and one column for each name"
+      :wrong_size => "there has to be one row, column or amount for each name"
       :bad_correlation(a, b) => "the correlation of {a} with {b} is impossible"
       :not_symmetric(a, b) => "the table has two different correlations for {a} and {b}"
       :unknown_series(name) => "the table has no series named {name}"
       :bad_amount(name) => "the amount of {name} isn't a finite number"
+      :risk_overflows => "the risk is too large for a float"
       :negative_variance(name) => "the original table gives exposure {name} a negative variance"
+      :bad_tolerance => "a tolerance is negative or NaN"
+      :names_differ => "the two tables don't have the same names in the same order"
+      :risk_missed(name) => "the risk of exposure {name} isn't within the tolerance"
+      :correlation_missed(a, b) => "the correlation of {a} with {b} isn't within the tolerance"
     }
   }
 }

@@ -1,0 +1,52 @@
+// What it means for a packed table to be close enough to the original.
+
+import ./exposure { Exposure }
+import ./original { Table }
+import ./packed { PackedTable }
+import ./problem { Problem }
+
+pub data Tolerance {
+  // How far an exposure's risk may move, as a share of the original risk. 0.01 is 1%.
+  risk: F64,
+
+  // How far any one correlation may move. This is all that protects exposures that weren't among
+  // the samples. With 2.0, only the samples count.
+  correlation: F64,
+
+  // A risk may always move by this much, in the units of the amounts. A nearly perfect hedge needs
+  // it, since a share of its risk is next to nothing.
+  risk_floor: F64 = 0.0,
+}
+
+pub fn Tolerance.is_valid(self) -> Bool {
+  @risk >= 0.0 and @correlation >= 0.0 and @risk_floor >= 0.0
+}
+
+// How far a risk may move from this original one.
+pub fn Tolerance.allowance(self, risk: F64) -> F64 {
+  // An infinite share of a risk of 0 would be NaN.
+  if risk == 0.0 { @risk_floor } else { max(@risk * risk, @risk_floor) }
+}
+
+pub fn verify(restored: PackedTable, original: Table, exposures: [Exposure], tolerance: Tolerance)
+    fails Problem {
+  if not tolerance.is_valid() { fail :bad_tolerance }
+  names = original.names()
+  if restored.names() != names { fail :names_differ }
+
+  for exposure in exposures {
+    risk = original.risk(exposure)
+    if not restored.risk(exposure).is_near(risk, tolerance.allowance(risk)) {
+      fail :risk_missed(exposure.name)
+    }
+  }
+
+  for i in 0..names.size {
+    for j in 0..i {
+      entry = restored.entry(i, j)
+      is_close = entry.is_near(original.row(i)[j], tolerance.correlation)
+        and entry.is_near(original.row(j)[i], tolerance.correlation)
+      if not is_close { fail :correlation_missed(names[j], names[i]) }
+    }
+  }
+}
