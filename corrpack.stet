@@ -4,10 +4,12 @@
 pub module
 
 import ./archive
+import ./cholesky
 import ./exposure
 import ./original
 import ./packed
 import ./problem
+import ./rounding
 import ./tolerance
 
 pub type DecodeError = archive.DecodeError
@@ -16,6 +18,23 @@ pub type PackedTable = packed.PackedTable
 pub type Problem = problem.Problem
 pub type Table = original.Table
 pub type Tolerance = tolerance.Tolerance
+
+// The bytes to store, and the table that decoding them gives.
+pub data Encoded { bytes: List<u8>, restored: PackedTable }
+
+// Packs a table so that each exposure's risk and each correlation is within the tolerance, or
+// fails.
+pub fn encode(source: Table, exposures: [Exposure], limits: Tolerance) -> Encoded fails Problem {
+  empty = PackedTable.empty()
+  changes =
+    rounding.round(cholesky.exact_vectors(source), List.filled(source.size(), packed.Vector.zero()))
+  bytes = archive.write(source.names(), changes, empty)
+
+  // What's verified is what a reader of the bytes will get.
+  restored = decode(bytes, empty) catch _ { panic("what was just written can be read") }
+  verify(restored, source, exposures, limits)
+  Encoded { bytes, restored }
+}
 
 // Restores a table. If the bytes build on an earlier table, `yesterday` has to be that one.
 // Otherwise it's ignored.

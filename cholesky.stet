@@ -1,0 +1,34 @@
+// Factors that explain all of a table, and leave no series any variation of its own.
+
+import math
+import ./original { Table }
+
+// Variance below this is rounding error, and dividing by its root would only magnify noise.
+const negligible = 1e-14
+
+// Returns a vector for each series, by Cholesky's method. Each factor is the part of one series
+// that the earlier factors leave unexplained, and the series with the most of that goes next.
+pub simd fn exact_vectors(original: Table) -> List<List<F64>> {
+  var vectors = List.filled(original.size(), List<F64>())
+  var unexplained = List.filled(original.size(), 1.0)
+  while unexplained.find_max_by(left => left) is some(pivot) and unexplained[pivot] > negligible {
+    pivot_vector = copy vectors[pivot]
+    deviation = unexplained[pivot].sqrt()
+    for row, entry in original.row(pivot) {
+      if unexplained[row] <= negligible {
+        vectors[row].push(0.0)
+        continue
+      }
+
+      // Only an impossible table asks for more than a series has left.
+      limit = unexplained[row].sqrt()
+      loading = ((entry - math.dot(vectors[row], pivot_vector)) / deviation).clamp(-limit, limit)
+      vectors[row].push(loading)
+      unexplained[row] -= loading * loading
+    }
+
+    unexplained[pivot] = 0.0
+  }
+
+  vectors
+}

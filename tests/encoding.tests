@@ -1,0 +1,70 @@
+import corrpack { Exposure, Table, Tolerance, decode, encode }
+import ./plain
+import ../samples/market { Market }
+
+const everyday = Tolerance { risk: 0.01, correlation: 0.1 }
+
+// Returns the number of bytes.
+fn round_trip(
+  names: [Text],
+  rows: [List<F64>],
+  exposures: [Exposure],
+  tolerance: Tolerance,
+) -> Size {
+  encoded = encode(Table.new(names, rows), exposures, tolerance)
+  restored = decode(encoded.bytes)
+  expect restored.rows() == encoded.restored.rows()
+  plain.expect_promises(restored, names, rows, exposures, tolerance)
+  encoded.bytes.size
+}
+
+type Series = Int where 1 <= it <= 12
+type Window = Int where 1 <= it <= 30
+type Digits = Int where 0 <= it <= 5
+
+// A window that's shorter than the number of series gives a singular table.
+test "any market can be encoded" (
+  size: Series,
+  window: Window,
+  seed: u8,
+  risk: Digits,
+  entry: Digits,
+) {
+  market = Market.new(size, window, seed)
+  tolerance = Tolerance { risk: 0.1.powi(risk), correlation: 0.1.powi(entry), risk_floor: 1_000.0 }
+  _ = round_trip(market.names, market.rows(), market.exposures(6, seed), tolerance)
+}
+
+test "tables of no series, one series and unrelated series come back exactly" {
+  size = each(0, 1, 5)
+  names = List.filled_by(size, row => "s{row}")
+  rows = List.filled_by(size, i => List.filled_by(size, j => if i == j { 1.0 } else { 0.0 }))
+  everything = Exposure { name: "all", amounts: names.map(name => (name, 3.0)) }
+  _ = round_trip(names, rows, [everything], Tolerance { risk: 0.0, correlation: 0.0 })
+}
+
+test "a tolerance that can't be met is reported" {
+  source = Table.new(["a", "b"], [[1.0, 0.1], [0.1, 1.0]])
+  both = Exposure { name: "both", amounts: [("a", 1.0), ("b", 1.0)] }
+  expect encode(source, [both], Tolerance { ..everyday, risk: 1e-14 }) fails :risk_missed("both")
+  exact = Tolerance { ..everyday, correlation: 0.0 }
+  expect encode(source, [both], exact) fails :correlation_missed("a", "b")
+}
+
+test "a bad request is reported" {
+  source = Market.new(3).correlations()
+  gold = Exposure { name: "gold", amounts: [("gold", 1.0)] }
+  expect encode(source, [gold], everyday) fails :unknown_series("gold")
+  expect encode(source, [], Tolerance { ..everyday, risk: F64.nan() }) fails :bad_tolerance
+}
+
+test "a table that rounding made impossible comes back valid" {
+  names: List<Text> = ["a", "b", "c"]
+  rows: List<List<F64>> = [[1.0, 0.9, 0.9], [0.9, 1.0, 0.6], [0.9, 0.6, 1.0]]
+  spread = Exposure { name: "spread", amounts: [("a", -1.8), ("b", 1.0), ("c", 1.0)] }
+  expect plain.variance(names, rows, spread) < 0.0
+
+  source = Table.new(names, rows)
+  expect plain.variance(names, encode(source, [], everyday).restored.rows(), spread) >= 0.0
+  expect encode(source, [spread], everyday) fails :negative_variance("spread")
+}
