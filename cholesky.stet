@@ -1,6 +1,7 @@
 // Factors that explain all of a table, and leave no series any variation of its own.
 
 import math
+import ./directions { Directions }
 import ./original { Table }
 
 // Variance below this is rounding error, and dividing by its root would only magnify noise.
@@ -8,9 +9,9 @@ const negligible = 1e-14
 
 // Returns a vector for each series, by Cholesky's method. Each factor is the part of one series
 // that the earlier factors leave unexplained, and the series with the most of that goes next.
-pub simd fn exact_vectors(original: Table) -> List<List<F64>> {
+pub simd fn exact_vectors(original: Table) -> Directions {
   var vectors = List.filled(original.size(), List<F64>())
-  var unexplained = List.filled(original.size(), 1.0)
+  var unexplained = List.filled(original.size(), 1.0), factors: Size = 0
   while unexplained.find_max_by(left => left) is some(pivot) and unexplained[pivot] > negligible {
     pivot_vector = copy vectors[pivot]
     deviation = unexplained[pivot].sqrt()
@@ -28,7 +29,8 @@ pub simd fn exact_vectors(original: Table) -> List<List<F64>> {
     }
 
     unexplained[pivot] = 0.0
+    factors += 1
   }
 
-  vectors
+  Directions { factors, vectors }
 }

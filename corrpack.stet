@@ -6,6 +6,7 @@ pub module
 import ./archive
 import ./cholesky
 import ./exposure
+import ./goal { Goal }
 import ./original
 import ./packed
 import ./problem
@@ -26,8 +27,9 @@ pub data Encoded { bytes: List<u8>, restored: PackedTable }
 // fails.
 pub fn encode(source: Table, exposures: [Exposure], limits: Tolerance) -> Encoded fails Problem {
   empty = PackedTable.empty()
-  changes =
-    rounding.round(cholesky.exact_vectors(source), List.filled(source.size(), packed.Vector.zero()))
+  goal = Goal.new(source, exposures, limits)
+  bases = List.filled(source.size(), packed.Vector.zero())
+  changes = rounding.round(goal, cholesky.exact_vectors(source), bases)
   bytes = archive.write(source.names(), changes, empty)
 
   // What's verified is what a reader of the bytes will get.

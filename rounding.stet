@@ -1,14 +1,112 @@
-// Rounds the vectors that were fitted to a table.
+// Rounds the vectors that were fitted to a table, and gives each only the precision that it needs.
+//
+// Every vector starts as its base, which costs nothing to store. While a correlation or a risk is
+// out of tolerance, the vectors that are most to blame are rounded again with a finer step.
 
+import math
 import ./archive { Change, Code, Level }
+import ./directions { Directions, add_scaled, as_floats }
+import ./goal { Aim, Goal }
 import ./packed { Vector, unit }
 
-// Returns the change that takes each base to its target. No target may be longer than 1.
-pub fn round(targets: [List<F64>], bases: [Vector]) -> List<Change> {
-  List.filled_by(targets.size, row => {
-    (change, _) = round_at(0, targets[row], bases[row]) else panic("the finest level always fits")
-    change
-  })
+// Returns the changes that take the bases near enough to the targets, none of which may be longer
+// than 1. If no rounding is near enough, it returns its last try, for `verify` to reject.
+pub fn round(goal: Goal, targets: Directions, bases: [Vector]) -> List<Change> {
+  var draft = Draft {
+    changes: List.filled(bases.size, Change.empty()),
+    rounded: Directions.of(bases, targets.factors),
+    is_unchecked: List.filled(bases.size, true),
+  }
+
+  loop {
+    var blamed = draft.blame_entries(goal, targets)
+    if not blamed.has(true) {
+      for aim in goal.aims { draft.blame_risk(aim, targets, edit blamed) }
+    }
+
+    if not blamed.has(true) { return draft.changes }
+    for row, is_blamed in blamed {
+      if is_blamed { draft.refine(row, targets.vectors[row], bases[row]) }
+    }
+
+    draft.is_unchecked = blamed
+  }
+}
+
+type Draft {
+  changes: List<Change>,
+  rounded: Directions,       // The vectors that the changes give.
+  is_unchecked: List<Bool>,  // Whether each vector has moved since its correlations were checked.
+}
+
+fn Draft.can_refine(self, row: Size) -> Bool { @changes[row].level > 0 }
+
+// Blames one of the two rows of each correlation that's out of tolerance.
+simd fn Draft.blame_entries(self, goal: Goal, targets: Directions) -> List<Bool> {
+  vectors = @rounded.vectors
+  var blamed = List.filled(vectors.size, false)
+  for i, vector in vectors {
+    if not @is_unchecked[i] { continue }
+    for j, entry in goal.original.row(i) {
+      if blamed[i] { break }
+      if blamed[j] or (j >= i and @is_unchecked[j]) { continue }
+      rounded = math.dot(vector, vectors[j])
+      if (rounded - entry).abs() <= goal.entry_allowance { continue }
+
+      // The worse row is the one whose target would bring the correlation closer.
+      miss_without_i = (math.dot(targets.vectors[i], vectors[j]) - entry).abs()
+      miss_without_j = (math.dot(vector, targets.vectors[j]) - entry).abs()
+      (worse, better) = if miss_without_i <= miss_without_j { (i, j) } else { (j, i) }
+      if @can_refine(worse) {
+        blamed[worse] = true
+      } else if @can_refine(better) {
+        blamed[better] = true
+      }
+    }
+  }
+
+  blamed
+}
+
+// If the risk is out of tolerance, blames the rows whose rounding pushed it furthest that way.
+simd fn Draft.blame_risk(self, aim: Aim, targets: Directions, edit blamed: [Bool]) {
+  var reading = @rounded.measure(aim.terms)
+  miss = reading.risk - aim.risk
+  if miss.abs() <= aim.allowance { return }
+
+  // The rounded variance less the targets' is exactly the sum of these shares.
+  add_scaled(edit reading.totals, targets.measure(aim.terms).totals, 1.0)
+  var shares = List<(Size, F64)>(), largest = 0.0
+  for term in aim.terms {
+    if not @can_refine(term.row) { continue }
+    rounded = @rounded.vectors[term.row]
+    target = targets.vectors[term.row]
+    shared = math.dot(rounded, reading.totals) - math.dot(target, reading.totals)
+    own = math.dot(target, target) - math.dot(rounded, rounded)
+    share = miss.sign() * term.weight * (shared + term.weight * own)
+    shares.push((term.row, share))
+    largest = max(largest, share)
+  }
+
+  for (row, share) in shares {
+    if share > largest / 2.0 { blamed[row] = true }
+  }
+}
+
+// Rounds a vector at the next finer level that moves it, or else at the finest.
+fn Draft.refine(edit self, row: Size, target: [F64], base: Vector) {
+  for level in reverse 0..@changes[row].level {
+    (change, vector) = round_at(level, target, base) else {
+      if level == 0 { panic("a target is no longer than 1") }
+      continue
+    }
+
+    floats = as_floats(vector, target.size)
+    has_moved = floats != @rounded.vectors[row]
+    @changes[row] = change
+    @rounded.vectors[row] = floats
+    if has_moved { return }
+  }
 }
 
 // Rounding can make a vector longer than 1. Then each loading is first pulled toward 0 by one of

@@ -1,0 +1,44 @@
+// Direction vectors as floats, which is how the encoder works on them.
+
+import math
+import ./exposure { Term }
+import ./packed { Vector, unit }
+
+// Every vector has one loading for each factor.
+pub data Directions { factors: Size, vectors: List<List<F64>> }
+
+pub fn Directions.of(vectors: [Vector], factors: Size) -> Directions {
+  Directions { factors, vectors: vectors.map(vector => as_floats(vector, factors)) }
+}
+
+pub fn as_floats(vector: Vector, factors: Size) -> List<F64> {
+  require vector.loadings.size <= factors
+
+  List.filled_by(factors, factor => F64(vector.at(factor)) / F64(unit))
+}
+
+// What a set of directions says about one exposure.
+pub data Reading {
+  totals: List<F64>,  // Its exposure to each factor.
+  risk: F64,
+}
+
+pub simd fn Directions.measure(self, terms: [Term]) -> Reading {
+  var totals = List.filled(@factors, 0.0), own = 0.0
+  for term in terms {
+    vector = @vectors[term.row]
+    add_scaled(edit totals, vector, term.weight)
+
+    // A vector of length 1 can come out a hair longer.
+    own += term.weight * term.weight * max(1.0 - math.dot(vector, vector), 0.0)
+  }
+
+  risk = (own + math.dot(totals, totals)).sqrt()
+  Reading { totals, risk }
+}
+
+pub inline fn add_scaled(edit to: [F64], from: [F64], scale: F64) {
+  require to.size == from.size
+
+  for at in 0..to.size { to[at] += scale * from[at] }
+}

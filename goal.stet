@@ -1,0 +1,33 @@
+// What the encoder aims at, worked out once for all of its attempts.
+
+import ./exposure { Exposure, Term, Weights }
+import ./original { Table }
+import ./problem { Problem }
+import ./tolerance { Tolerance }
+
+// The search adds floats in other orders than `verify` does, so it stops just short of each limit.
+const safe_share = 0.999
+
+// One sample exposure. Its risk and allowance are on the scale of its terms.
+pub data Aim { terms: List<Term>, risk: F64, allowance: F64 }
+
+pub data Goal { original: read Table, aims: List<Aim>, entry_allowance: F64 }
+
+pub fn Goal.new(original: Table, exposures: [Exposure], tolerance: Tolerance) -> Goal
+    fails Problem {
+  if not tolerance.is_valid() { fail :bad_tolerance }
+
+  var aims = List<Aim>()
+  for exposure in exposures {
+    weights = Weights.of(exposure, original.series)
+    variance = original.variance_of(weights) else fail :negative_variance(exposure.name)
+    allowance = tolerance.allowance(weights.risk(variance)).ldexp(-weights.exponent)
+    aims.push(Aim {
+      terms: weights.terms,
+      risk: variance.sqrt(),
+      allowance: safe_share * allowance,
+    })
+  }
+
+  Goal { original, aims, entry_allowance: safe_share * tolerance.correlation }
+}

@@ -1,0 +1,32 @@
+import ./cholesky
+import ./exposure { Exposure }
+import ./samples/market { Market }
+import ./tolerance { Tolerance }
+
+fn levels(market: Market, exposures: [Exposure], tolerance: Tolerance) -> List<Int> {
+  original = market.correlations()
+  bases = List.filled(original.size(), Vector.zero())
+  goal = Goal.new(original, exposures, tolerance)
+  round(goal, cholesky.exact_vectors(original), bases).map(change => Int(change.level))
+}
+
+test "the series in a sample exposure get finer steps than the others" {
+  market = Market.new(12)
+  hedge = Exposure { name: "hedge", amounts: [(market.names[4], 1.0), (market.names[7], -1.0)] }
+  found = levels(market, [hedge], Tolerance { risk: 1e-5, correlation: 0.1 })
+  for row, level in found {
+    if row == 4 or row == 7 { expect level <= 16 } else { expect level >= 20 }
+  }
+}
+
+test "a series that nothing depends on isn't stored at all" {
+  market = Market.new(6)
+  expect levels(market, [], Tolerance { risk: 0.0, correlation: 2.0 }) == [26; 6]
+}
+
+test "any direction of length 1 can be rounded at the finest level" (loadings: List<i16>) {
+  floats = loadings.map(loading => F64(loading))
+  length = math.dot(floats, floats).sqrt()
+  if length == 0.0 { return }
+  expect round_at(0, floats.map(loading => loading / length), Vector.zero()) is not none
+}
