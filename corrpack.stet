@@ -4,13 +4,12 @@
 pub module
 
 import ./archive
-import ./cholesky
+import ./encoder
 import ./exposure
 import ./goal { Goal }
 import ./original
 import ./packed
 import ./problem
-import ./rounding
 import ./tolerance
 
 pub type DecodeError = archive.DecodeError
@@ -26,14 +25,10 @@ pub data Encoded { bytes: List<u8>, restored: PackedTable }
 // Packs a table so that each exposure's risk and each correlation is within the tolerance, or
 // fails.
 pub fn encode(source: Table, exposures: [Exposure], limits: Tolerance) -> Encoded fails Problem {
-  empty = PackedTable.empty()
-  goal = Goal.new(source, exposures, limits)
-  bases = List.filled(source.size(), packed.Vector.zero())
-  changes = rounding.round(goal, cholesky.exact_vectors(source), bases)
-  bytes = archive.write(source.names(), changes, empty)
+  bytes = encoder.pack(Goal.new(source, exposures, limits))
 
   // What's verified is what a reader of the bytes will get.
-  restored = decode(bytes, empty) catch _ { panic("what was just written can be read") }
+  restored = decode(bytes) catch _ { panic("what was just written can be read") }
   verify(restored, source, exposures, limits)
   Encoded { bytes, restored }
 }

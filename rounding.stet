@@ -9,28 +9,38 @@ import ./directions { Directions, add_scaled, as_floats }
 import ./goal { Aim, Goal }
 import ./packed { Vector, unit }
 
-// Returns the changes that take the bases near enough to the targets, none of which may be longer
-// than 1. If no rounding is near enough, it returns its last try, for `verify` to reject.
-pub fn round(goal: Goal, targets: Directions, bases: [Vector]) -> List<Change> {
+// Returns changes that take the bases toward the targets, none of which may be longer than 1, and
+// whether they meet the goal.
+pub fn round(goal: Goal, targets: Directions, bases: [Vector]) -> (List<Change>, Bool) {
   var draft = Draft {
     changes: List.filled(bases.size, Change.empty()),
     rounded: Directions.of(bases, targets.factors),
     is_unchecked: List.filled(bases.size, true),
   }
 
+  // The rest are still mended after one miss is stuck, so that a failure names the real obstacle.
+  var is_stuck = false
   loop {
-    var blamed = draft.blame_entries(goal, targets)
-    if not blamed.has(true) {
-      for aim in goal.aims { draft.blame_risk(aim, targets, edit blamed) }
+    // Correlations go first, since mending them mends most risks too.
+    var blame = Blame { rows: List.filled(bases.size, false) }
+    draft.blame_entries(goal, targets, edit blame)
+    if not blame.rows.has(true) {
+      for aim in goal.aims { draft.blame_risk(aim, targets, edit blame) }
     }
 
-    if not blamed.has(true) { return draft.changes }
-    for row, is_blamed in blamed {
+    if blame.is_stuck { is_stuck = true }
+    if not blame.rows.has(true) { return (draft.changes, not is_stuck) }
+    for row, is_blamed in blame.rows {
       if is_blamed { draft.refine(row, targets.vectors[row], bases[row]) }
     }
 
-    draft.is_unchecked = blamed
+    draft.is_unchecked = blame.rows
   }
+}
+
+type Blame {
+  rows: List<Bool>,        // Those that need a finer step.
+  is_stuck: Bool = false,  // Whether something is out of tolerance that no finer step would help.
 }
 
 type Draft {
@@ -42,14 +52,13 @@ type Draft {
 fn Draft.can_refine(self, row: Size) -> Bool { @changes[row].level > 0 }
 
 // Blames one of the two rows of each correlation that's out of tolerance.
-simd fn Draft.blame_entries(self, goal: Goal, targets: Directions) -> List<Bool> {
+simd fn Draft.blame_entries(self, goal: Goal, targets: Directions, edit blame: Blame) {
   vectors = @rounded.vectors
-  var blamed = List.filled(vectors.size, false)
   for i, vector in vectors {
     if not @is_unchecked[i] { continue }
     for j, entry in goal.original.row(i) {
-      if blamed[i] { break }
-      if blamed[j] or (j >= i and @is_unchecked[j]) { continue }
+      if blame.rows[i] { break }
+      if blame.rows[j] or (j >= i and @is_unchecked[j]) { continue }
       rounded = math.dot(vector, vectors[j])
       if (rounded - entry).abs() <= goal.entry_allowance { continue }
 
@@ -58,18 +67,18 @@ simd fn Draft.blame_entries(self, goal: Goal, targets: Directions) -> List<Bool>
       miss_without_j = (math.dot(vector, targets.vectors[j]) - entry).abs()
       (worse, better) = if miss_without_i <= miss_without_j { (i, j) } else { (j, i) }
       if @can_refine(worse) {
-        blamed[worse] = true
+        blame.rows[worse] = true
       } else if @can_refine(better) {
-        blamed[better] = true
+        blame.rows[better] = true
+      } else {
+        blame.is_stuck = true
       }
     }
   }
-
-  blamed
 }
 
 // If the risk is out of tolerance, blames the rows whose rounding pushed it furthest that way.
-simd fn Draft.blame_risk(self, aim: Aim, targets: Directions, edit blamed: [Bool]) {
+simd fn Draft.blame_risk(self, aim: Aim, targets: Directions, edit blame: Blame) {
   var reading = @rounded.measure(aim.terms)
   miss = reading.risk - aim.risk
   if miss.abs() <= aim.allowance { return }
@@ -88,8 +97,9 @@ simd fn Draft.blame_risk(self, aim: Aim, targets: Directions, edit blamed: [Bool
     largest = max(largest, share)
   }
 
+  if largest == 0.0 { blame.is_stuck = true }
   for (row, share) in shares {
-    if share > largest / 2.0 { blamed[row] = true }
+    if share > largest / 2.0 { blame.rows[row] = true }
   }
 }
 

@@ -7,7 +7,7 @@ fn levels(market: Market, exposures: [Exposure], tolerance: Tolerance) -> List<I
   original = market.correlations()
   bases = List.filled(original.size(), Vector.zero())
   goal = Goal.new(original, exposures, tolerance)
-  round(goal, cholesky.exact_vectors(original), bases).map(change => Int(change.level))
+  round(goal, cholesky.exact_vectors(original), bases).0.map(change => Int(change.level))
 }
 
 test "the series in a sample exposure get finer steps than the others" {

@@ -68,3 +68,30 @@ test "a table that rounding made impossible comes back valid" {
   expect plain.variance(names, encode(source, [], everyday).restored.rows(), spread) >= 0.0
   expect encode(source, [spread], everyday) fails :negative_variance("spread")
 }
+
+test "a noisy market takes a few factors, and under a byte for each correlation" {
+  market = Market.new(48)
+  exposures = market.exposures(24)
+  expect round_trip(market.names, market.rows(), exposures, everyday) < 48 * 47 / 2
+  expect encode(market.correlations(), exposures, everyday).restored.factor_count() <= 11
+}
+
+test "a table that's made of two factors takes only a few, even at a tight tolerance" {
+  names = List.filled_by(24, row => "s{row}")
+  vectors = List.filled_by(24, row => (0.5 + F64(row) / 100.0, 0.5 * F64(row).sin()))
+  rows = List.filled_by(24, i => List.filled_by(24, j => {
+    if i == j { 1.0 } else { vectors[i].0 * vectors[j].0 + vectors[i].1 * vectors[j].1 }
+  }))
+
+  tight = Tolerance { risk: 1e-5, correlation: 1e-5 }
+  _ = round_trip(names, rows, [], tight)
+  expect encode(Table.new(names, rows), [], tight).restored.factor_count() <= 3
+}
+
+test "a singular table whose entries were rounded is mended, within about their rounding" (
+  seed: u8,
+) {
+  market = Market.new(16, 8, seed)
+  rows = market.rows().map(row => row.map(entry => entry.round_to(2)))
+  _ = round_trip(market.names, rows, [], Tolerance { risk: 0.01, correlation: 0.02 })
+}

@@ -1,0 +1,120 @@
+// Nudges direction vectors until every correlation and every sample risk is well within tolerance.
+//
+// Each one that's too far out is brought back by the shortest move that would do it, and this is
+// repeated until none is (Kaczmarz's method). So vectors that are already good enough stay put.
+
+import math
+import ./directions { Directions, add_scaled }
+import ./goal { Aim, Goal }
+
+// A miss may use this share of its allowance, which leaves the rest for rounding.
+const accepted_share = 0.75
+
+// A correction goes further than it has to, so that the next one doesn't undo it at once.
+const aimed_share = 0.5
+
+// The search gives up when this many passes haven't halved the squared misses.
+const patience = 6
+
+// One correction moves an exposure's vectors no further than this, since its slope only holds
+// nearby.
+const longest_move = 0.25
+
+// Returns false if it stalls, which usually means that there are too few factors.
+pub fn adjust(edit directions: Directions, goal: Goal) -> Bool {
+  var to_beat = F64.max_value(), passes_left = patience
+  while passes_left > 0 {
+    var misses = Misses {}
+    correct_entries(edit directions.vectors, goal, edit misses)
+    for aim in goal.aims { correct_risk(edit directions, aim, edit misses) }
+    if misses.count == 0 { return true }
+
+    passes_left -= 1
+    if misses.squares < to_beat { (to_beat, passes_left) = (misses.squares / 2.0, patience) }
+  }
+
+  false
+}
+
+// What one pass had to correct, in allowances.
+type Misses { count: Int = 0, squares: F64 = 0.0 }
+
+// Returns how much of a miss should be taken back, or none if it's acceptable.
+inline fn Misses.excess(edit self, miss: F64, allowance: F64) -> F64? {
+  if miss.abs() <= accepted_share * allowance { return none }
+
+  excess = miss - (aimed_share * allowance).copysign(miss)
+  @count += 1
+  @squares += (excess / allowance) * (excess / allowance)
+  excess
+}
+
+simd fn correct_entries(edit vectors: [List<F64>], goal: Goal, edit misses: Misses) {
+  for i in 0..vectors.size {
+    entries = goal.original.row(i)
+    for j in 0..i {
+      miss = math.dot(vectors[i], vectors[j]) - entries[j]
+      excess = misses.excess(miss, goal.entry_allowance) else continue
+      vectors.edit_two(i, j, (a, b) => move_pair(edit a, edit b, excess))
+    }
+  }
+}
+
+// Lowers the dot product of two vectors by about `excess`.
+inline fn move_pair(edit a: [F64], edit b: [F64], excess: F64) {
+  require a.size == b.size
+
+  // The second term keeps two very short vectors from leaping.
+  scale = excess / (math.dot(a, a) + math.dot(b, b) + excess.abs())
+  for at in 0..a.size {
+    (a[at], b[at]) = (a[at] - scale * b[at], b[at] - scale * a[at])
+  }
+
+  shorten(edit a)
+  shorten(edit b)
+}
+
+simd fn correct_risk(edit directions: Directions, aim: Aim, edit misses: Misses) {
+  reading = directions.measure(aim.terms)
+  excess = misses.excess(reading.risk - aim.risk, aim.allowance) else return
+  wanted = reading.risk - excess
+  change = wanted * wanted - reading.risk * reading.risk
+
+  // The variance's slope along a vector is 2 * weight * (totals - weight * vector). For each term,
+  // this finds the multiple of the vector in those parentheses.
+  totals_squared = math.dot(reading.totals, reading.totals)
+  var multiples = List<F64>(), slope_squared = 0.0
+  for term in aim.terms {
+    vector = directions.vectors[term.row]
+    length_squared = math.dot(vector, vector)
+    along = math.dot(vector, reading.totals)
+
+    // A vector that's already as long as it may be can only turn.
+    would_grow = change * term.weight * (along - term.weight * length_squared) > 0.0
+    multiple = if would_grow and length_squared > 1.0 - 1e-9 { along } else { term.weight }
+    multiples.push(multiple)
+    part = totals_squared - 2.0 * multiple * along + multiple * multiple * length_squared
+    slope_squared += 4.0 * term.weight * term.weight * part
+  }
+
+  if slope_squared <= 0.0 { return }
+  slope = slope_squared.sqrt()
+  scale = (change / slope).clamp(-longest_move, longest_move) / slope
+  for at, term in aim.terms {
+    edit vector = directions.vectors[term.row]
+    rate = 2.0 * term.weight * scale
+    multiply(edit vector, 1.0 - rate * multiples[at])
+    add_scaled(edit vector, reading.totals, rate)
+    shorten(edit vector)
+  }
+}
+
+// Brings a vector that's longer than 1 back to that length.
+inline fn shorten(edit vector: [F64]) {
+  length_squared = math.dot(vector, vector)
+  if length_squared > 1.0 { multiply(edit vector, 1.0 / length_squared.sqrt()) }
+}
+
+inline fn multiply(edit vector: [F64], by: F64) {
+  for edit loading in vector { loading *= by }
+}
