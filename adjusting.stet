@@ -7,11 +7,14 @@ import math
 import ./directions { Directions, add_scaled }
 import ./goal { Aim, Goal }
 
-// A miss may use this share of its allowance, which leaves the rest for rounding.
-const accepted_share = 0.75
+// A miss may use a share of its allowance, and the rest is left for rounding. The share grows with
+// each pass, since finer rounding costs less than another factor does.
+const first_share = 0.7
+const share_per_pass = 0.02
+const last_share = 0.92
 
-// A correction goes further than it has to, so that the next one doesn't undo it at once.
-const aimed_share = 0.5
+// A correction goes this much further than it has to, so that the next one doesn't undo it at once.
+const overshoot = 0.25
 
 // The search gives up when this many passes haven't halved the squared misses.
 const patience = 6
@@ -22,13 +25,14 @@ const longest_move = 0.25
 
 // Returns false if it stalls, which usually means that there are too few factors.
 pub fn adjust(edit directions: Directions, goal: Goal) -> Bool {
-  var to_beat = F64.max_value(), passes_left = patience
+  var to_beat = F64.max_value(), passes_left = patience, share = first_share
   while passes_left > 0 {
-    var misses = Misses {}
+    var misses = Misses { share }
     correct_entries(edit directions.vectors, goal, edit misses)
     for aim in goal.aims { correct_risk(edit directions, aim, edit misses) }
     if misses.count == 0 { return true }
 
+    share = min(share + share_per_pass, last_share)
     passes_left -= 1
     if misses.squares < to_beat { (to_beat, passes_left) = (misses.squares / 2.0, patience) }
   }
@@ -37,13 +41,13 @@ pub fn adjust(edit directions: Directions, goal: Goal) -> Bool {
 }
 
 // What one pass had to correct, in allowances.
-type Misses { count: Int = 0, squares: F64 = 0.0 }
+type Misses { share: F64, count: Int = 0, squares: F64 = 0.0 }
 
 // Returns how much of a miss should be taken back, or none if it's acceptable.
 inline fn Misses.excess(edit self, miss: F64, allowance: F64) -> F64? {
-  if miss.abs() <= accepted_share * allowance { return none }
+  if miss.abs() <= @share * allowance { return none }
 
-  excess = miss - (aimed_share * allowance).copysign(miss)
+  excess = miss - ((@share - overshoot) * allowance).copysign(miss)
   @count += 1
   @squares += (excess / allowance) * (excess / allowance)
   excess

@@ -23,12 +23,18 @@ pub type Tolerance = tolerance.Tolerance
 pub data Encoded { bytes: List<u8>, restored: PackedTable }
 
 // Packs a table so that each exposure's risk and each correlation is within the tolerance, or
-// fails.
-pub fn encode(source: Table, exposures: [Exposure], limits: Tolerance) -> Encoded fails Problem {
-  bytes = encoder.pack(Goal.new(source, exposures, limits))
+// fails. `yesterday` is the last table that was restored. Its vectors are matched by name and
+// reused where they can be, and then decoding needs it too.
+pub fn encode(
+  source: Table,
+  exposures: [Exposure],
+  limits: Tolerance,
+  yesterday: PackedTable = PackedTable.empty(),
+) -> Encoded fails Problem {
+  bytes = encoder.pack(Goal.new(source, exposures, limits), yesterday)
 
   // What's verified is what a reader of the bytes will get.
-  restored = decode(bytes) catch _ { panic("what was just written can be read") }
+  restored = decode(bytes, yesterday) catch _ { panic("what was just written can be read") }
   verify(restored, source, exposures, limits)
   Encoded { bytes, restored }
 }

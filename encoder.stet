@@ -5,11 +5,38 @@ import ./cholesky
 import ./directions { Directions }
 import ./fitting
 import ./goal { Goal }
-import ./packed { PackedTable, Vector }
+import ./packed { PackedTable, Vector, factor_count }
 import ./rounding
 
+// If yesterday's series need more new factors than this, it's better to start again.
+const daily_growth = 4
+
 // Returns the bytes of the best packing that it finds. That may still be out of tolerance.
-pub fn pack(goal: Goal) -> List<u8> {
+pub fn pack(goal: Goal, yesterday: PackedTable) -> List<u8> {
+  reusing = from_yesterday(goal, yesterday)
+
+  // A table from scratch has to spell out its names, and takes several bits for each loading. If
+  // reuse takes under one, it isn't worth the time to compare them.
+  names = goal.original.names()
+  small = names.sum(name => name.size) + names.size * yesterday.factor_count() / 8
+  if reusing is some(packing) and packing.is_within_tolerance and packing.bytes.size <= small {
+    return packing.bytes
+  }
+
+  from_scratch(goal).or_better(reusing).bytes
+}
+
+fn from_yesterday(goal: Goal, yesterday: PackedTable) -> Packing? {
+  old_rows = goal.original.names().map(name => yesterday.row_of(name))
+  if old_rows.all(row => row is none) { return none }
+
+  bases = old_rows.map(row => if row is some(at) { yesterday.vectors[at] } else { Vector.zero() })
+  start = Directions.of(bases, factor_count(bases))
+  max_factors = min(start.factors + old_rows.count(row => row is none) + daily_growth, bases.size)
+  Packing.new(goal, try fitting.fit(goal, start, max_factors), bases, yesterday)
+}
+
+fn from_scratch(goal: Goal) -> Packing {
   size = goal.original.size()
   zeros = List.filled(size, Vector.zero())
   empty = PackedTable.empty()
@@ -18,14 +45,14 @@ pub fn pack(goal: Goal) -> List<u8> {
   var best: Packing? = none
   if fitting.fit(goal, Directions.of(zeros, 0), size / 2) is some(short) {
     packing = Packing.new(goal, short, zeros, empty)
-    if packing.is_within_tolerance and short.factors <= size / 8 { return packing.bytes }
+    if packing.is_within_tolerance and short.factors <= size / 8 { return packing }
     best = packing
   }
 
   // These only need fitting if the table is impossible.
   exact = cholesky.exact_vectors(goal.original)
   packing = Packing.new(goal, fitting.fit(goal, exact, size) else exact, zeros, empty)
-  packing.or_better(best).bytes
+  packing.or_better(best)
 }
 
 type Packing { bytes: List<u8>, is_within_tolerance: Bool }

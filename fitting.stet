@@ -12,6 +12,7 @@ const passes_per_factor = 6
 // Returns vectors that are well within tolerance, or none if it finds none with up to
 // `max_factors`.
 pub fn fit(goal: Goal, take start: Directions, max_factors: Size) -> Directions? {
+  first_count = start.factors
   var directions = start
   var residual = Residual.new(goal.original, directions)
   loop {
@@ -21,7 +22,8 @@ pub fn fit(goal: Goal, take start: Directions, max_factors: Size) -> Directions?
     if directions.factors >= max_factors { return none }
 
     // Growing by a quarter keeps the cost of all the attempts to a few times that of the last.
-    for _ in 0..min(1 + directions.factors / 4, max_factors - directions.factors) {
+    added = directions.factors - first_count
+    for _ in 0..min(1 + added / 4, max_factors - directions.factors) {
       for row, loading in residual.take_factor() { directions.vectors[row].push(loading) }
       directions.factors += 1
     }

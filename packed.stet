@@ -64,6 +64,12 @@ simd fn Vector.dot(self, other: Vector) -> Int {
   total
 }
 
+pub fn factor_count(vectors: [Vector]) -> Size {
+  var count: Size = 0
+  for vector in vectors { count = max(count, vector.loadings.size) }
+  count
+}
+
 pub type PackedTable { internal readonly series: Names, internal readonly vectors: List<Vector> }
   where vectors.size == series.list.size
 
@@ -83,11 +89,7 @@ pub fn PackedTable.size(self) -> Size { @vectors.size }
 pub fn PackedTable.row_of(self, name: Str) -> Size? { @series.row_of(name) }
 
 // The number of shared factors, which is the length of the longest list of loadings.
-pub fn PackedTable.factor_count(self) -> Size {
-  var count: Size = 0
-  for vector in @vectors { count = max(count, vector.loadings.size) }
-  count
-}
+pub fn PackedTable.factor_count(self) -> Size { factor_count(@vectors) }
 
 pub fn PackedTable.entry(self, row: Size, column: Size) -> F64 {
   require row < @size(), column < @size()

@@ -1,0 +1,117 @@
+import corrpack { Exposure, PackedTable, Table, Tolerance, decode, encode, needs_yesterday }
+import random
+import ./plain
+import ../samples/market { Market }
+
+const everyday = Tolerance { risk: 0.01, correlation: 0.1 }
+
+// The market's table for just these series, in this order.
+fn excerpt(market: Market, series: [Int]) -> (List<Text>, List<List<F64>>) {
+  rows = market.rows()
+  (series.map(i => market.names[i]), series.map(i => series.map(j => rows[i][j])))
+}
+
+test "an unchanged table reuses every vector, in any order" {
+  market = Market.new(24)
+  exposures = market.exposures(9)
+  monday = encode(market.correlations(), exposures, everyday).restored
+  stride = each(1, 7)
+  (names, rows) = excerpt(market, List.filled_by(24, row => row * stride % 24))
+  tuesday = encode(Table.new(names, rows), exposures, everyday, monday)
+  expect needs_yesterday(tuesday.bytes) and tuesday.bytes.size < 50
+
+  restored = decode(tuesday.bytes, monday)
+  expect restored.names() == names
+  for a in names {
+    for b in names {
+      expect restored.correlation(a, b) == monday.correlation(a, b)
+    }
+  }
+}
+
+test "when one series changes, the others keep their vectors" {
+  market = Market.new(24)
+  monday = encode(market.correlations(), [], everyday).restored
+  var rows = monday.rows()
+  for other in 1..24 {
+    rows[0][other] *= 0.7
+    rows[other][0] *= 0.7
+  }
+
+  tuesday = encode(Table.new(market.names, rows), [], everyday, monday).restored
+  plain.expect_promises(tuesday, market.names, rows, [], everyday)
+  for i in 1..24 {
+    for j in 1..24 { expect tuesday.entry(i, j) == monday.entry(i, j) }
+  }
+}
+
+test "over many days, errors don't build up, vectors stay short and days stay small" {
+  var market = Market.new(18, 60)
+  exposures = market.exposures(6)
+  first = encode(market.correlations(), exposures, everyday)
+  var yesterday = first.restored, total_size = 0
+  for _ in 0..120 {
+    market.next_day()
+    bytes = encode(market.correlations(), exposures, everyday, yesterday).bytes
+    yesterday = decode(bytes, yesterday)
+    plain.expect_promises(yesterday, market.names, market.rows(), exposures, everyday)
+    total_size += bytes.size
+  }
+
+  expect yesterday.factor_count() <= first.restored.factor_count() + 2
+  expect total_size / 120 < first.bytes.size / 4
+}
+
+test "a table with none of yesterday's series stands alone" {
+  monday = encode(Market.new(6).correlations(), [], everyday).restored
+  tuesday = encode(Table.new(["tin", "zinc"], [[1.0, 0.5], [0.5, 1.0]]), [], everyday, monday)
+  expect not needs_yesterday(tuesday.bytes)
+  expect decode(tuesday.bytes).names() == ["tin", "zinc"]
+}
+
+test "a skipped day is noticed" {
+  var market = Market.new(12, 20), last = List<u8>()
+  var days: List<PackedTable> = [PackedTable.empty()]
+  for day in 0..3 {
+    encoded = encode(market.correlations(), [], everyday, days[day])
+    days.push(encoded.restored)
+    last = encoded.bytes
+    market.next_day()
+  }
+
+  expect decode(last, days[2]) succeeds
+  expect decode(last, days[1]) fails :wrong_yesterday
+  expect decode(last) fails :wrong_yesterday
+}
+
+type Event = quiet_day | add_series | drop_series | reorder | new_market | tighten | loosen
+type Events = List<Event> where it.size <= 10
+
+test "the promises hold on each day, whatever changes between days" (events: Events, seed: u8) {
+  var rng = random.new(seed), market = Market.new(16, 20, seed), tolerance = everyday
+  var series: List<Int> = [0, 1, 2, 3, 4, 5], next_series = 6, yesterday = PackedTable.empty()
+  for event in events {
+    match event {
+      :quiet_day => market.next_day()
+      :add_series => {
+        series.insert(rng.below(series.size + 1), next_series)
+        next_series += 1
+      }
+      :drop_series => if not series.is_empty() { _ = series.remove(rng.below(series.size)) }
+      :reorder => rng.shuffle(edit series)
+      :new_market => market = Market.new(16, 20, rng.below(1_000))
+      :tighten => tolerance = Tolerance { risk: 1e-4, correlation: 1e-3 }
+      :loosen => tolerance = everyday
+    }
+
+    (names, rows) = excerpt(market, series)
+    exposures = List.filled_by(3, number => Exposure {
+      name: "book {number}",
+      amounts: names.map(name => (name, rng.normal())),
+    })
+
+    bytes = encode(Table.new(names, rows), exposures, tolerance, yesterday).bytes
+    yesterday = decode(bytes, yesterday)
+    plain.expect_promises(yesterday, names, rows, exposures, tolerance)
+  }
+}
