@@ -51,8 +51,11 @@ fn from_scratch(goal: Goal) -> Packing {
 
   // These only need fitting if the table is impossible.
   exact = cholesky.exact_vectors(goal.original)
-  packing = Packing.new(goal, fitting.fit(goal, exact, size) else exact, zeros, empty)
-  packing.or_better(best)
+  packing =
+    Packing.new(goal, fitting.fit(goal, exact, size) else exact, zeros, empty).or_better(best)
+  if packing.is_within_tolerance { return packing }
+
+  packing.or_better(Packing.new(goal, rounding.with_full_length(exact), zeros, empty))
 }
 
 type Packing { bytes: List<u8>, is_within_tolerance: Bool }

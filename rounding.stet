@@ -7,7 +7,7 @@ import math
 import ./archive { Change, Code, Level }
 import ./directions { Directions, add_scaled, as_floats }
 import ./goal { Aim, Goal }
-import ./packed { Vector, unit }
+import ./packed { Vector, factor_count, unit, unit_squared }
 
 // Returns changes that take the bases toward the targets, none of which may be longer than 1, and
 // whether they meet the goal.
@@ -117,6 +117,28 @@ fn Draft.refine(edit self, row: Size, target: [F64], base: Vector) {
     @rounded.vectors[row] = floats
     if has_moved { return }
   }
+}
+
+// Rounding leaves a vector just short of length 1, and so gives its series a trace of variation of
+// its own, which spoils a perfect hedge. This rounds vectors of length 1 finely, and fills what's
+// missing with a few tiny extra factors. Equal or opposite vectors, such as those of two pegged
+// currencies, get the same filling, so their correlation is exactly 1 or -1.
+pub fn with_full_length(targets: Directions) -> Directions {
+  vectors = targets.vectors.map(target => {
+    (_, vector) = round_at(0, target, Vector.zero()) else panic("a target is no longer than 1")
+    var loadings = copy vector.loadings, missing = unit_squared - vector.length_squared
+    sign = loadings.first_where(loading => loading != 0)?.sign() else 1
+    loadings.grow_to(targets.factors, 0)
+    while missing > 0 {
+      loading = missing.isqrt()
+      loadings.push(i32(sign * loading))
+      missing -= loading * loading
+    }
+
+    Vector.of(loadings) else panic("its length is exactly 1")
+  })
+
+  Directions.of(vectors, factor_count(vectors))
 }
 
 // Rounding can make a vector longer than 1. Then each loading is first pulled toward 0 by one of

@@ -95,3 +95,17 @@ test "a singular table whose entries were rounded is mended, within about their 
   rows = market.rows().map(row => row.map(entry => entry.round_to(2)))
   _ = round_trip(market.names, rows, [], Tolerance { risk: 0.01, correlation: 0.02 })
 }
+
+test "a perfect hedge between pegged series keeps a risk of exactly 0" (seed: u8) {
+  sign = each(1.0, -1.0)
+  market = Market.new(6, 250, seed)
+  names = market.names + ["pegged"]
+  var rows = market.rows()
+  for edit row in rows { row.push(sign * row[4]) }
+  rows[4][4] = 1.0
+  rows[4][6] = sign
+  rows.push(rows[4].map(entry => sign * entry))
+
+  hedge = Exposure { name: "peg", amounts: [(names[4], 5e6), ("pegged", -sign * 5e6)] }
+  _ = round_trip(names, rows, market.exposures(3) + [hedge], everyday)
+}
