@@ -9,6 +9,7 @@ import ./problem { Problem }
 // diagonal. This allows for those, even from single precision.
 const rounding_slack = 1e-6
 
+// Each entry is the mean of the two that were given for its pair of series, which changes no risk.
 // It may imply negative variances, as a table whose entries were rounded separately often does.
 pub type Table { internal readonly series: Names, entries: List<F64> }
   where entries.size == series.list.size * series.list.size
@@ -27,9 +28,9 @@ pub fn Table.new(names: [Text], rows: [List<F64>]) -> Table fails Problem {
       if j < i and (entry - rows[j][i]).abs() > rounding_slack {
         fail :not_symmetric(names[j], names[i])
       }
-    }
 
-    entries.extend(row)
+      entries.push((entry + rows[j][i]) / 2.0)
+    }
   }
 
   Table { series, entries }

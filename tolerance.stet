@@ -42,11 +42,10 @@ pub fn verify(restored: PackedTable, original: Table, exposures: [Exposure], tol
   }
 
   for i in 0..names.size {
-    for j in 0..i {
-      entry = restored.entry(i, j)
-      is_close = entry.is_near(original.row(i)[j], tolerance.correlation)
-        and entry.is_near(original.row(j)[i], tolerance.correlation)
-      if not is_close { fail :correlation_missed(names[j], names[i]) }
+    for j, entry in original.row(i)[..i] {
+      if not restored.entry(i, j).is_near(entry, tolerance.correlation) {
+        fail :correlation_missed(names[j], names[i])
+      }
     }
   }
 }

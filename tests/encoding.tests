@@ -109,3 +109,9 @@ test "a perfect hedge between pegged series keeps a risk of exactly 0" (seed: u8
   hedge = Exposure { name: "peg", amounts: [(names[4], 5e6), ("pegged", -sign * 5e6)] }
   _ = round_trip(names, rows, market.exposures(3) + [hedge], everyday)
 }
+
+test "a table whose halves differ by rounding is held to their mean" {
+  source = Table.new(["a", "b"], [[1.0, 0.3000004], [0.2999996, 1.0]])
+  restored = encode(source, [], Tolerance { risk: 0.0, correlation: 1e-7 }).restored
+  expect restored.entry(0, 1).is_near(0.3, 1e-7)
+}
