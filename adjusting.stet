@@ -26,11 +26,17 @@ const longest_move = 0.25
 // Returns false if it stalls, which usually means that there are too few factors.
 pub fn adjust(edit directions: Directions, goal: Goal) -> Bool {
   var to_beat = F64.max_value(), passes_left = patience, share = first_share
+  var last_squares = F64.infinity()
   while passes_left > 0 {
     var misses = Misses { share }
     correct_entries(edit directions.vectors, goal, edit misses)
     for aim in goal.aims { correct_risk(edit directions, aim, edit misses) }
     if misses.count == 0 { return true }
+
+    // With more misses than there are loadings to move, slow progress will never get there.
+    is_outnumbered = misses.count > directions.factors * directions.vectors.size
+    if is_outnumbered and misses.squares > 0.8 * last_squares { return false }
+    last_squares = misses.squares
 
     share = min(share + share_per_pass, last_share)
     passes_left -= 1

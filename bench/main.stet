@@ -38,7 +38,9 @@ fn measure(size: Size, tolerance: Tolerance) {
 
   Console.print("{size} series, risk {tolerance.risk}, correlation {tolerance.correlation}")
   Console.print("  as floats  {8 * size * (size - 1) / 2} bytes, for half of the table")
-  Console.print("  first day  {first.bytes.size} bytes in {encoding}, {first.restored.factor_count()} factors")
+  Console.print(
+    "  first day  {first.bytes.size} bytes in {encoding}, {first.restored.factor_count()} factors"
+  )
   Console.print("  later days {later_bytes / later_days} bytes in {later_encoding / later_days}")
   Console.print("  decoding   {decoding}")
   Console.print("  one risk   {querying}, giving {(total_risk / queries).to_fixed(2)}")
