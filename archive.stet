@@ -17,7 +17,7 @@ import crc
 import sha256
 import ./names { Names }
 import ./packed { Loading, PackedTable, Vector, unit }
-import ./range_coder { NumberOdds, Odds, Reader, Unreadable, Writer }
+import ./range_coder { Number, NumberOdds, Odds, Reader, Unreadable, Writer }
 
 const signature = "CT"
 const version = 1
@@ -159,7 +159,7 @@ type Model {
   sizes: NumberOdds = NumberOdds.new(),
   is_new: Odds = Odds.new(),
   row_jumps: NumberOdds = NumberOdds.new(),
-  next_old_row: Size = 0,
+  next_old_row: Number = 0,
   is_empty: Odds = Odds.new(),
   level_jumps: NumberOdds = NumberOdds.new(),
   level: Level = coarsest_level,

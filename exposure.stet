@@ -14,6 +14,10 @@ pub data Term { row: Size, weight: F64 }
 pub data Weights { terms: List<Term>, exponent: Int }
 
 pub fn Weights.of(exposure: Exposure, names: Names) -> Weights fails Problem {
+  claim if succeeds {
+    every term in result.terms { term.row < names.list.size }
+  }
+
   var amounts = List.filled(names.list.size, 0.0)
   for (name, amount) in exposure.amounts {
     row = names.row_of(name) else fail :unknown_series(name)
@@ -24,6 +28,10 @@ pub fn Weights.of(exposure: Exposure, names: Names) -> Weights fails Problem {
 }
 
 pub fn Weights.by_row(amounts: [F64], names: Names) -> Weights fails Problem {
+  claim if succeeds {
+    every term in result.terms { term.row < names.list.size }
+  }
+
   if amounts.size != names.list.size { fail :wrong_size }
 
   var largest = 0.0

@@ -5,6 +5,8 @@
 // vectors, and a variance is a sum of squares. That holds for any vectors that are no longer than
 // 1, however coarsely they were rounded.
 
+part packed_proofs
+
 import ./exposure { Exposure, Weights }
 import ./names { Names }
 import ./problem { Problem }
@@ -55,9 +57,18 @@ pub fn Vector.at(self, factor: Size) -> Int {
 // The share of a series' variance that no factor explains.
 pub fn Vector.own_variance(self) -> F64 { F64(unit_squared - @length_squared) / F64(unit_squared) }
 
+pub spec fn Vector.product(self, other: Vector) -> Int {
+  overlap(@loadings, other.loadings, min(@loadings.size, other.loadings.size))
+}
+
 simd fn Vector.dot(self, other: Vector) -> Int {
+  claim result == @product(other)
+
   var total = 0
   for factor in 0..min(@loadings.size, other.loadings.size) {
+    invariant total == overlap(@loadings, other.loadings, factor)
+
+    proof overlap_is_bounded(self, other, factor + 1)
     total += Int(@loadings[factor]) * other.loadings[factor]
   }
 
@@ -65,6 +76,8 @@ simd fn Vector.dot(self, other: Vector) -> Int {
 }
 
 pub fn factor_count(vectors: [Vector]) -> Size {
+  claim every vector in vectors { vector.loadings.size <= result }
+
   var count: Size = 0
   for vector in vectors { count = max(count, vector.loadings.size) }
   count
@@ -91,15 +104,39 @@ pub fn PackedTable.row_of(self, name: Str) -> Size? { @series.row_of(name) }
 // The number of shared factors, which is the length of the longest list of loadings.
 pub fn PackedTable.factor_count(self) -> Size { factor_count(@vectors) }
 
+// A correlation, times unit_squared.
+pub spec fn PackedTable.whole_entry(self, row: Int, column: Int) -> Int {
+  require 0 <= row < @vectors.size, 0 <= column < @vectors.size
+
+  claim -unit_squared <= result <= unit_squared
+
+  a = @vectors[row]
+  b = @vectors[column]
+  proof overlap_is_bounded(a, b, min(a.loadings.size, b.loadings.size))
+  if row == column { unit_squared } else { a.product(b) }
+}
+
 pub fn PackedTable.entry(self, row: Size, column: Size) -> F64 {
   require row < @size(), column < @size()
 
-  if row == column { return 1.0 }
-  F64(@vectors[row].dot(@vectors[column])) / F64(unit_squared)
+  // Neither step rounds, since the number is at most 2^52 and the divisor is a power of two.
+  claim identical(result, F64(@whole_entry(row, column)) / F64(unit_squared))
+
+  whole = if row == column { unit_squared } else { @vectors[row].dot(@vectors[column]) }
+  F64(whole) / F64(unit_squared)
 }
 
 // Returns none if the table lacks either series.
 pub fn PackedTable.correlation(self, a: Str, b: Str) -> F64? {
+  claim (result is none) == not (@names().has(a) and @names().has(b))
+  claim every row in 0..@size() {
+    every column in 0..@size() {
+      if @names()[row] == a and @names()[column] == b {
+        result is some(found) and identical(found, @entry(row, column))
+      }
+    }
+  }
+
   @entry(try @row_of(a), try @row_of(b))
 }
 
@@ -121,6 +158,10 @@ pub fn PackedTable.risk_by_row(self, amounts: [F64]) -> F64 fails Problem {
 }
 
 internal simd fn PackedTable.variance_of(self, weights: Weights) -> F64 {
+  require every term in weights.terms { term.row < @vectors.size }
+
+  claim not (result < 0.0)
+
   var totals = List.filled(@factor_count(), 0.0), variance = 0.0
   for term in weights.terms {
     vector = @vectors[term.row]
