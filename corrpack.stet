@@ -31,6 +31,16 @@ pub fn encode(
   limits: Tolerance,
   yesterday: PackedTable = PackedTable.empty(),
 ) -> Encoded fails Problem {
+  claim if succeeds { identical(decode(result.bytes, yesterday), result.restored) }
+  claim if succeeds { result.restored.names() == source.names() }
+  claim if succeeds {
+    tolerance.keeps_risks(result.restored, source, exposures, limits)
+  }
+
+  claim if succeeds {
+    tolerance.keeps_correlations(result.restored, source, limits)
+  }
+
   bytes = encoder.pack(Goal.new(source, exposures, limits), yesterday)
 
   // What's verified is what a reader of the bytes will get.

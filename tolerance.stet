@@ -28,8 +28,44 @@ pub fn Tolerance.allowance(self, risk: F64) -> F64 {
   if risk == 0.0 { @risk_floor } else { max(@risk * risk, @risk_floor) }
 }
 
+pub spec fn keeps_risks(
+  restored: PackedTable,
+  original: Table,
+  exposures: [Exposure],
+  tolerance: Tolerance,
+) -> Bool {
+  every exposure in exposures { keeps_risk(restored, original, exposure, tolerance) }
+}
+
+spec fn keeps_risk(
+  restored: PackedTable,
+  original: Table,
+  exposure: Exposure,
+  tolerance: Tolerance,
+) -> Bool {
+  before = original.risk(exposure) catch _ { return false }
+  after = restored.risk(exposure) catch _ { return false }
+  (after - before).abs() <= tolerance.allowance(before)
+}
+
+pub spec fn keeps_correlations(
+  restored: PackedTable,
+  original: Table,
+  tolerance: Tolerance,
+) -> Bool {
+  restored.size() == original.size() and every i in 0..original.size() {
+    every j in 0..i {
+      (restored.entry(i, j) - original.row(i)[j]).abs() <= tolerance.correlation
+    }
+  }
+}
+
 pub fn verify(restored: PackedTable, original: Table, exposures: [Exposure], tolerance: Tolerance)
     fails Problem {
+  claim if succeeds { restored.names() == original.names() }
+  claim if succeeds { keeps_risks(restored, original, exposures, tolerance) }
+  claim if succeeds { keeps_correlations(restored, original, tolerance) }
+
   if not tolerance.is_valid() { fail :bad_tolerance }
   names = original.names()
   if restored.names() != names { fail :names_differ }
