@@ -17,6 +17,7 @@ test "a table, worked by hand" {
   expect packed.risk(Exposure { name: "hedge", amounts: [("s1", -3.0), ("s0", 8.0)] }) == 7.0
   expect packed.risk_by_row([8.0, -3.0, 0.0, 0.0]) == 7.0
   expect packed.risk_by_row([8.0, -3.0]) fails :wrong_size
+  expect packed.risk_by_row([8.0, F64.nan(), 0.0, 0.0]) fails :bad_amount("s1")
 }
 
 test "a vector may be as long as 1, and no longer" {
@@ -37,4 +38,15 @@ test "the risk from the vectors is the risk of the written-out table" (
   // This sums the entries exactly, and would fail on a negative variance.
   expected = Table.new(packed.names(), packed.rows()).risk(exposure)
   expect packed.risk(exposure).is_near(expected, 1e-8)
+}
+
+test "finite amounts give a finite risk of at least 0, unless it overflows" (amounts: [F64; 3]) {
+  if not amounts.all(amount => amount.is_finite()) { return }
+  packed = table_of([[unit], [-unit], [half, half]])
+  risk = packed.risk_by_row(amounts) catch problem {
+    expect problem is :risk_overflows and amounts.any(amount => amount.abs() > 1e307)
+    return
+  }
+
+  expect risk.is_finite() and risk >= 0.0
 }
