@@ -40,13 +40,15 @@ test "the risk from the vectors is the risk of the written-out table" (
   expect packed.risk(exposure).is_near(expected, 1e-8)
 }
 
-test "finite amounts give a finite risk of at least 0, unless it overflows" (amounts: [F64; 3]) {
+test "finite amounts give a finite risk of at least 0" (amounts: [F64; 3]) {
   if not amounts.all(amount => amount.is_finite()) { return }
-  packed = table_of([[unit], [-unit], [half, half]])
-  risk = packed.risk_by_row(amounts) catch problem {
-    expect problem is :risk_overflows and amounts.any(amount => amount.abs() > 1e307)
-    return
-  }
 
+  // A risk is at most the sum of the amounts' sizes, so that of their quarters can't overflow.
+  packed = table_of([[unit], [-unit], [half, half]])
+  risk = packed.risk_by_row(amounts.map(amount => amount / 4.0))
   expect risk.is_finite() and risk >= 0.0
+}
+
+test "a risk that doesn't fit in a float is refused" {
+  expect table_of([[unit], [-unit]]).risk_by_row([1e308, -1e308]) fails :risk_overflows
 }
