@@ -33,7 +33,9 @@ fn from_yesterday(goal: Goal, yesterday: PackedTable) -> Packing? {
   bases = old_rows.map(row => if row is some(at) { yesterday.vectors[at] } else { Vector.zero() })
   start = Directions.of(bases, factor_count(bases))
   max_factors = min(start.factors + old_rows.count(row => row is none) + daily_growth, bases.size)
-  Packing.new(goal, try fitting.fit(goal, start, max_factors), bases, yesterday)
+
+  // Fitting wants room for rounding. Where there's none, yesterday's vectors may do as they are.
+  Packing.new(goal, fitting.fit(goal, start, max_factors) else start, bases, yesterday)
 }
 
 fn from_scratch(goal: Goal) -> Packing {

@@ -115,3 +115,30 @@ test "the promises hold on each day, whatever changes between days" (events: Eve
     plain.expect_promises(yesterday, names, rows, exposures, tolerance)
   }
 }
+
+type Digits = Int where 1 <= it <= 6
+
+test "yesterday's table is kept whenever it's still within tolerance" (seed: u8, digits: Digits) {
+  market = Market.new(10, each(4, 11), seed)
+  exposures = market.exposures(12, seed)
+  tolerance = Tolerance {
+    risk: 0.1.powi(digits),
+    correlation: 0.1.powi(digits),
+    risk_floor: 1_000.0,
+  }
+
+  monday = encode(market.correlations(), exposures, tolerance).restored
+  tuesday = encode(market.correlations(), exposures, tolerance, monday)
+  expect tuesday.restored.rows() == monday.rows() and tuesday.bytes.size < 30
+}
+
+fn three_alike(correlation: F64) -> Table {
+  rows = List.filled_by(3, i => List.filled_by(3, j => if i == j { 1.0 } else { correlation }))
+  Table.new(["a", "b", "c"], rows)
+}
+
+// No valid table has three correlations below -0.5, so nothing is closer than yesterday's.
+test "yesterday's table is kept even if it's only just within tolerance" {
+  monday = encode(three_alike(-0.5), [], Tolerance { risk: 0.0, correlation: 1e-4 }).restored
+  expect encode(three_alike(-0.597), [], everyday, monday).restored.rows() == monday.rows()
+}
