@@ -11,3 +11,11 @@
 4. Each name stays with its own row, even if series are added, dropped or reordered from one day to the next.
 5. Damaged bytes, or the wrong table for yesterday, are refused. They don't crash my program or give me another table.
 6. Reusing yesterday's vectors never lets errors build up: each day is held to that day's table.
+
+## Other rules
+- An original table may be off by 1e-6 on its diagonal, past ±1 or between its two halves. It's then held to the mean of the halves. Anything further off is refused.
+- If the original table gives a sample exposure a negative variance, encoding fails, as there's no risk to keep. A variance that errors of 1e-6 in the entries could explain counts as 0.
+- A risk may move by the larger of its share and the floor, and not by their sum.
+- Names are compared byte for byte, so "Brent" and "brent" are two series. A renamed series is a new one.
+- Two amounts for one series in an exposure are added. A series that the table lacks is refused, and not skipped.
+- Even when it's given yesterday's table, `encode` may write one that stands alone, if that's smaller or reuse can't meet the tolerance. `decode` ignores yesterday's table for those.

@@ -1,2 +1,71 @@
 # corrpack
-Compresses correlation tables through rounded factors, so that a restored table never implies a negative variance.
+Compresses daily correlation tables so that a restored table can never imply a negative variance, as one whose entries were rounded separately can. Each series is stored as a short direction vector plus its own independent variation. The vectors are rounded only as finely as your sample exposures need, and yesterday's are reused where they still serve.
+
+Add it with `stet add DIR finance/corrpack`, where DIR is this folder.
+
+```stet
+import finance/corrpack { Exposure, Table, Tolerance }
+
+fn main() {
+  today = Table.new(["brent", "bunker", "euro"], [
+    [1.00, 0.94, 0.24],
+    [0.94, 1.00, 0.22],
+    [0.24, 0.22, 1.00],
+  ])
+
+  // Each amount is the gain when its series rises by one standard deviation.
+  hedge = Exposure { name: "fuel hedge", amounts: [("bunker", -400_000.0), ("brent", 380_000.0)] }
+
+  // Keep the hedge's risk within 0.5%, and every correlation within 0.05.
+  encoded = corrpack.encode(today, [hedge], Tolerance { risk: 0.005, correlation: 0.05 })
+
+  restored = corrpack.decode(encoded.bytes)
+  Console.print("{today.risk(hedge).to_fixed(0)} came back as {restored.risk(hedge).to_fixed(0)}")
+}
+```
+
+On the next day, pass `encoded.restored` as the last argument of `encode`, and later of `decode`. demo/main.stet does that for three days. A day that builds on another can't be read without it, so now and then leave yesterday out, to start a new chain.
+
+| Call | What it does |
+|-|-|
+| `Table.new(names, rows)` | Takes an original table. It may be an impossible one. |
+| `encode(table, exposures, tolerance, yesterday)` | Returns `bytes` and the `restored` table, or fails with a `Problem`, which names an exposure or a pair that it couldn't keep within tolerance. `yesterday` is optional. |
+| `decode(bytes, yesterday)` | Returns a `PackedTable`, or fails with a `DecodeError`. |
+| `needs_yesterday(bytes)` | Says whether the bytes build on an earlier table. |
+| `verify(restored, table, exposures, tolerance)` | Fails unless `restored` is within tolerance. Use it to try other exposures. |
+| `restored.risk(exposure)`, `risk_by_row(amounts)` | Returns a standard deviation, straight from the vectors. |
+| `restored.correlation(a, b)`, `entry(row, column)`, `rows()` | Returns one correlation by name or position, or all of them. |
+| `restored.names()`, `row_of(name)`, `size()`, `factor_count()` | Describes the table. |
+
+## Choosing a tolerance
+- `risk` is how far each sample's risk may move, as a share of it. **It says nothing about exposures that you didn't supply.**
+- `correlation` is how far any entry may move, which is what protects the others. With 2.0, only the samples count.
+- `risk_floor` is an amount by which any risk may move, and is 0 unless you set it. A nearly perfect hedge needs it, because a restored correlation is only good to about 1e-7. A thousandth of the hedge's largest amount is usually enough.
+
+## Size and speed
+These are from bench/main.stet, on one core, for a made-up market with a 250-day window and 60 sample exposures. Real tables will differ.
+
+| Series | Risk, correlation | Half the table, as F64s | First day | Later days | Factors | Encoding: first, later |
+|-:|-|-:|-:|-:|-:|-:|
+| 60 | 1%, 0.1 | 14 KB | 994 B | 51 B | 8 | 5 ms, 1 ms |
+| 60 | 0.1%, 0.02 | 14 KB | 2.1 KB | 462 B | 23 | 11 ms, 3 ms |
+| 200 | 1%, 0.1 | 159 KB | 3.1 KB | 76 B | 8 | 15 ms, 7 ms |
+| 200 | 0.1%, 0.02 | 159 KB | 10 KB | 2.4 KB | 47 | 80 ms, 20 ms |
+| 1,000 | 1%, 0.1 | 4 MB | 16 KB | 216 B | 8 | 0.3 s, 0.1 s |
+| 1,000 | 0.1%, 0.02 | 4 MB | 92 KB | 26 KB | 117 | 1.2 s, 1.2 s |
+
+For the last row, decoding takes 5 ms, and one risk over every series takes 20 µs. The format is described at the top of archive.stet.
+
+## How sure it is
+**Proved,** for every packed table:
+- It's exactly symmetric, and has exactly 1 on its diagonal.
+- In exact arithmetic, its entries give no exposure a negative variance. The proof is about whole numbers of at most 2^52, and each entry is proved to be such a number divided by 2^52, which an F64 holds exactly. The variance that `risk` works out in floats is never below 0 either.
+- No two rows have the same name, and `correlation(a, b)` is the entry in the row and column that have those names.
+- No bytes can make `decode` panic, short of running out of memory.
+
+**Checked on every call** of `encode`, with a proof that the check can't be skipped: the bytes decode to `restored`, its names are the original's in the same order, and each sample's risk and each correlation is within tolerance of that day's table.
+
+**Only tested:**
+- That `Table.new` keeps each entry in its place, that both kinds of `risk` are the exposure's standard deviation, and that a tolerance allows what it says. These are compared with plain sums over written-out tables.
+- That encoding succeeds, ends, makes small tables and reuses yesterday's vectors. It's a search, so it can fail where some valid table would just have met the tolerance.
+- That damaged bytes and the wrong yesterday are refused. That rests on a CRC-32 and a 64-bit fingerprint, which catch accidents and not forgery.
