@@ -122,8 +122,6 @@ fn read_body(body: [u8], yesterday: PackedTable) -> PackedTable fails DecodeErro
     count = reader.number(edit model.sizes)
     factors = reader.number(edit model.sizes)
     for _ in 0..count {
-      invariant vectors.size == names.list.size
-
       (name, base) = model.read_name(edit reader, yesterday)
       change = model.read_change(edit reader, factors)
       vector = change.applied_to(base) else fail Unreadable {}

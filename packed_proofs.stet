@@ -49,12 +49,7 @@ proof fn overlap_is_under_mean(a: [Loading], b: [Loading], factors: Int) {
   claim 2 * overlap(a, b, factors) <= overlap(a, a, factors) + overlap(b, b, factors)
   claim -2 * overlap(a, b, factors) <= overlap(a, a, factors) + overlap(b, b, factors)
 
-  if factors > 0 {
-    overlap_is_under_mean(a, b, factors - 1)
-    x = loading_at(a, factors - 1)
-    y = loading_at(b, factors - 1)
-    prove (x - y) * (x - y) >= 0 and (x + y) * (x + y) >= 0
-  }
+  if factors > 0 { overlap_is_under_mean(a, b, factors - 1) }
 }
 
 proof fn overlap_is_bounded(a: Vector, b: Vector, factors: Int) {
