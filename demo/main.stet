@@ -32,12 +32,13 @@ fn main() {
     ],
   }
 
+  exposures = [fuel_hedge, fleet]
   tolerance = Tolerance { risk: 0.005, correlation: 0.05 }
   days = [correlations(0.94), correlations(0.9398), correlations(0.91)]
 
   var archive = List<List<u8>>(), yesterday = PackedTable.empty()
   for today in days {
-    encoded = corrpack.encode(today, [fuel_hedge, fleet], tolerance, yesterday)
+    encoded = corrpack.encode(today, exposures, tolerance, yesterday)
     archive.push(encoded.bytes)
     yesterday = encoded.restored
   }
@@ -47,7 +48,7 @@ fn main() {
   for day, bytes in archive {
     restored = corrpack.decode(bytes, restored)
     Console.print("Day {day + 1}: {bytes.size} bytes, {restored.factor_count()} factors")
-    for exposure in [fuel_hedge, fleet] {
+    for exposure in exposures {
       before = days[day].risk(exposure).to_fixed(0)
       Console.print(
         "  {exposure.name}: risk {before}, restored as {restored.risk(exposure).to_fixed(0)}"
