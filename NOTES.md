@@ -11,6 +11,7 @@
 4. Each name stays with its own row, even if series are added, dropped or reordered from one day to the next.
 5. Damaged bytes, or the wrong table for yesterday, are refused. They don't crash my program or give me another table.
 6. Reusing yesterday's vectors never lets errors build up: each day is held to that day's table.
+7. Bytes that an earlier version of the package wrote can still be read, and give the same table.
 
 ## Other rules
 - An original table may be off by 1e-6 on its diagonal, past ±1 or between its two halves. It's then held to the mean of the halves. Anything further off is refused.

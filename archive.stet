@@ -10,6 +10,9 @@
 // and starts from the zero vector. One of yesterday's is written as how far its row there is from
 // the row after the last such name, and starts from yesterday's vector. A Change is one bit if it's
 // empty. Otherwise its level follows, less the last one written, and a code for each factor.
+//
+// How Model and the range coder learn their odds is part of the format, so tuning either one needs
+// a new version. tests/version_1.tests holds bytes that have to stay readable.
 
 must not panic
 

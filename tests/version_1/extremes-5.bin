@@ -1,0 +1,1 @@
+CT+3í”v.EÛü€šEÛæ‡½"Ô
