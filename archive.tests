@@ -79,6 +79,51 @@ test "bytes with a good checksum still can't hold a long vector or a repeated na
   expect read(write(["a", "a"], [quarters([1]), quarters([2])], empty), empty) fails :damaged
 }
 
+// What's wrong with a day of one series, whose header and checksum are good.
+type Flaw = nothing | bad_name | row_before | row_after | high_level | large_code | trailing_bit
+
+fn flawed_bytes(flaw: Flaw) -> List<u8> {
+  var writer = Writer.new(), model = Model {}
+  writer.number(edit model.sizes, 1)
+  writer.number(edit model.sizes, 1)
+  writer.bit(edit model.is_new, flaw == :bad_name)
+  match flaw {
+    :bad_name => {
+      writer.number(edit model.sizes, 1)
+      writer.byte(0xff)
+    }
+    :row_before => writer.signed(edit model.row_jumps, -1)
+    :row_after => writer.signed(edit model.row_jumps, monday().size())
+    else => writer.signed(edit model.row_jumps, 0)
+  }
+
+  writer.bit(edit model.is_empty, false)
+  writer.signed(edit model.level_jumps, if flaw == :high_level { 1 } else { 0 })
+  writer.signed(edit model.codes[0], if flaw == :large_code { 2 * unit + 1 } else { 0 })
+  if flaw == :trailing_bit { writer.bit(edit model.is_new, true) }
+  with_checksum(concat([tuesday_bytes()[..4 + fingerprint_size], writer.finish()]))
+}
+
+test "a good checksum doesn't excuse a body that no writer makes" {
+  flaw = each(Flaw.all)
+  if flaw == :nothing {
+    expect read(flawed_bytes(flaw), monday()).names() == ["brent"]
+  } else {
+    expect read(flawed_bytes(flaw), monday()) fails :damaged
+  }
+}
+
+test "nor a header that no writer makes" {
+  tuesday = tuesday_bytes()
+  start = tuesday[..4 + fingerprint_size]
+  no_fingerprint = tuesday[..4]
+  unknown_flag = concat([['C', 'T', 1, 2], tuesday[4..tuesday.size - 4]])
+  impossible_range = concat([start, [0xff; 8]])
+  for bytes in [copy start, copy no_fingerprint, unknown_flag, impossible_range] {
+    expect read(with_checksum(bytes), monday()) fails :damaged
+  }
+}
+
 test "a huge count with nothing behind it is refused" {
   (count, factors) = each((1 << 50, 0), (1, 1 << 50))
   var writer = Writer.new(), model = Model {}
