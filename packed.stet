@@ -142,6 +142,11 @@ pub fn PackedTable.correlation(self, a: Str, b: Str) -> F64? {
 
 // Writes out the whole table, in the order of `names`.
 pub fn PackedTable.rows(self) -> List<List<F64>> {
+  claim result.size == @size() and every entries in result { entries.size == @size() }
+  claim every row in 0..@size() {
+    every column in 0..@size() { identical(result[row][column], @entry(row, column)) }
+  }
+
   List.filled_by(@size(), row => List.filled_by(@size(), column => @entry(row, column)))
 }
 

@@ -13,6 +13,19 @@ pub proof fn is_symmetric_with_ones(packed: PackedTable, row: Size, column: Size
   overlap_commutes(a, b, min(a.size, b.size))
 }
 
+// The same holds of the table that `rows` writes out. Its entries are the whole entries, scaled, so
+// `variance_is_never_negative` is about them too.
+pub proof fn rows_are_valid(packed: PackedTable, row: Size, column: Size) {
+  require row < packed.size(), column < packed.size()
+
+  claim packed.rows()[row][column] == packed.rows()[column][row]
+  claim packed.rows()[row][row] == 1.0
+  claim -1.0 <= packed.rows()[row][column] <= 1.0
+  claim packed.rows()[row][column] == F64(packed.whole_entry(row, column)) / F64(unit_squared)
+
+  is_symmetric_with_ones(packed, row, column)
+}
+
 // Whole amounts are enough, since any list of floats is a list of whole numbers times one scale.
 pub proof fn variance_is_never_negative(packed: PackedTable, amounts: [Int]) {
   require amounts.size == packed.size()
