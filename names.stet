@@ -9,7 +9,14 @@ pub type Names { pub readonly list: List<Text> = [], rows: Map<Text, Size> = Map
 
 pub fn Names.empty() -> Names { Names {} }
 
+pub spec fn are_distinct(list: [Text]) -> Bool {
+  every i in 0..list.size {
+    every j in 0..i { list[i] != list[j] }
+  }
+}
+
 pub fn Names.new(list: [Text]) -> Names fails Problem {
+  claim succeeds == are_distinct(list)
   claim if succeeds { result.list == list }
 
   var names = Names {}

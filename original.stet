@@ -2,7 +2,7 @@
 
 import math
 import ./exposure { Exposure, Weights }
-import ./names { Names }
+import ./names { Names, are_distinct }
 import ./problem { Problem }
 
 // Programs that estimate correlations leave rounding errors, such as 0.9999999999999998 on the
@@ -15,14 +15,45 @@ pub type Table { internal readonly series: Names, entries: List<F64> }
   where entries.size == series.list.size * series.list.size
 
 pub fn Table.new(names: [Text], rows: [List<F64>]) -> Table fails Problem {
+  claim succeeds == (are_distinct(names) and are_correlations(rows, names.size))
   claim if succeeds { result.names() == names }
+
+  // Each entry lands in the row and the column of its own two names.
+  claim if succeeds {
+    every i in 0..names.size {
+      every j in 0..names.size { identical(result.row(i)[j], (rows[i][j] + rows[j][i]) / 2.0) }
+    }
+  }
 
   series = Names.new(names)
   if rows.size != names.size or rows.any(row => row.size != names.size) { fail :wrong_size }
 
   var entries = List<F64>()
   for i, row in rows {
+    invariant entries.size == i * names.size
+    invariant every a in 0..i {
+      every b in 0..names.size { is_correlation(rows, a, b) }
+    }
+
+    invariant every a in 0..i {
+      every b in 0..names.size {
+        identical(entries[a * names.size + b], (rows[a][b] + rows[b][a]) / 2.0)
+      }
+    }
+
     for j, entry in row {
+      invariant entries.size == i * names.size + j
+      invariant every b in 0..j { is_correlation(rows, i, b) }
+      invariant every a in 0..i {
+        every b in 0..names.size {
+          identical(entries[a * names.size + b], (rows[a][b] + rows[b][a]) / 2.0)
+        }
+      }
+
+      invariant every b in 0..j {
+        identical(entries[i * names.size + b], (rows[i][b] + rows[b][i]) / 2.0)
+      }
+
       excess = if i == j { (entry - 1.0).abs() } else { entry.abs() - 1.0 }
       if entry.is_nan() or excess > rounding_slack { fail :bad_correlation(names[i], names[j]) }
       if j < i and (entry - rows[j][i]).abs() > rounding_slack {
@@ -34,6 +65,21 @@ pub fn Table.new(names: [Text], rows: [List<F64>]) -> Table fails Problem {
   }
 
   Table { series, entries }
+}
+
+// Whether the rows are a square table of correlations, but for errors of 1e-6.
+spec fn are_correlations(rows: [List<F64>], size: Int) -> Bool {
+  rows.size == size and (every row in rows { row.size == size }) and every i in 0..size {
+    every j in 0..size { is_correlation(rows, i, j) }
+  }
+}
+
+spec fn is_correlation(rows: [List<F64>], i: Int, j: Int) -> Bool {
+  require 0 <= i < rows.size, 0 <= j < rows.size, j < rows[i].size, i < rows[j].size
+
+  entry = rows[i][j]
+  if i == j { return (entry - 1.0).abs() <= 1e-6 }
+  entry.abs() - 1.0 <= 1e-6 and (j > i or (entry - rows[j][i]).abs() <= 1e-6)
 }
 
 pub fn Table.names(self) -> [Text] { @series.list }

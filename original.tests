@@ -46,6 +46,22 @@ test "an estimator's rounding errors are accepted" {
   expect Table.new(["a", "b"], [[0.9999999999999998, 0.3], [0.30000000000000004, 1.0]]) succeeds
 }
 
+test "an entry may be off by 1e-6, and no more" {
+  (off, is_accepted) = each((0.9e-6, true), (1.1e-6, false))
+  rows: List<List<F64>> = each(
+    [[1.0 + off, 0.3], [0.3, 1.0]],
+    [[1.0, 0.3], [0.3, 1.0 - off]],
+    [[1.0, -1.0 - off], [-1.0 - off, 1.0]],
+    [[1.0, 0.3 + off], [0.3, 1.0]],
+  )
+
+  if is_accepted {
+    expect Table.new(["a", "b"], rows) succeeds
+  } else {
+    expect Table.new(["a", "b"], rows) fails _
+  }
+}
+
 test "an impossible table is accepted, but has no risk where its variance is negative" {
   impossible = Table.new(["a", "b", "c"], [[1.0, 0.9, 0.9], [0.9, 1.0, 0.6], [0.9, 0.6, 1.0]])
   spread = Exposure { name: "spread", amounts: [("a", -1.8), ("b", 1.0), ("c", 1.0)] }
