@@ -13,13 +13,43 @@ pub data Term { row: Size, weight: F64 }
 // 2^exponent, which brings the largest near 1, so that its square can't overflow or vanish.
 pub data Weights { terms: List<Term>, exponent: Int }
 
-pub fn Weights.of(exposure: Exposure, names: Names) -> Weights fails Problem {
-  claim if succeeds {
-    every term in result.terms { term.row < names.list.size }
+// The sum of the amounts that have this name, in the order that they were given.
+pub spec fn total_for(name: Str, amounts: [(Text, F64)]) -> F64 {
+  last = amounts.last() else return 0.0
+  earlier = total_for(name, amounts[..amounts.size - 1])
+  if last.0 == name { earlier + last.1 } else { earlier }
+}
+
+// Whether the terms are these amounts, scaled: one for each that isn't zero, on the same row.
+pub spec fn Weights.stand_for(self, amounts: [F64]) -> Bool {
+  are_scaled = every term in @terms {
+    term.row < amounts.size and identical(term.weight, amounts[term.row].ldexp(-@exponent))
   }
 
+  are_in_order = every at in 1..@terms.size { @terms[at - 1].row < @terms[at].row }
+  are_complete = every row, amount in amounts {
+    (amount != 0.0) == @terms.any(term => term.row == row)
+  }
+
+  are_scaled and are_in_order and are_complete
+}
+
+pub fn Weights.of(exposure: Exposure, names: Names) -> Weights fails Problem {
+  spec totals = names.list.map(name => total_for(name, exposure.amounts))
+
+  // Each amount lands on the row of its own name, and none is lost or counted twice.
+  claim if succeeds { result.stand_for(totals) }
+  claim succeeds
+    == ((every held in exposure.amounts { names.list.has(held.0) })
+      and every total in totals { total.is_finite() })
+
   var amounts = List.filled(names.list.size, 0.0)
-  for (name, amount) in exposure.amounts {
+  for at, (name, amount) in exposure.amounts {
+    invariant every held in exposure.amounts[..at] { names.list.has(held.0) }
+    invariant every row, each in names.list {
+      identical(amounts[row], total_for(each, exposure.amounts[..at]))
+    }
+
     row = names.row_of(name) else fail :unknown_series(name)
     amounts[row] += amount
   }
@@ -28,9 +58,8 @@ pub fn Weights.of(exposure: Exposure, names: Names) -> Weights fails Problem {
 }
 
 pub fn Weights.by_row(amounts: [F64], names: Names) -> Weights fails Problem {
-  claim if succeeds {
-    every term in result.terms { term.row < names.list.size }
-  }
+  claim if succeeds { result.stand_for(amounts) }
+  claim succeeds == (amounts.size == names.list.size and amounts.all(amount => amount.is_finite()))
 
   if amounts.size != names.list.size { fail :wrong_size }
 
@@ -43,6 +72,8 @@ pub fn Weights.by_row(amounts: [F64], names: Names) -> Weights fails Problem {
   (_, exponent) = largest.frexp()
   var terms = List<Term>()
   for row, amount in amounts {
+    invariant Weights { terms, exponent }.stand_for(amounts[..row])
+
     if amount != 0.0 { terms.push(Term { row, weight: amount.ldexp(-exponent) }) }
   }
 

@@ -163,7 +163,7 @@ pub fn PackedTable.risk_by_row(self, amounts: [F64]) -> F64 fails Problem {
 }
 
 internal simd fn PackedTable.variance_of(self, weights: Weights) -> F64 {
-  require every term in weights.terms { term.row < @vectors.size }
+  proved require every term in weights.terms { term.row < @vectors.size }
 
   claim not (result < 0.0)
 
