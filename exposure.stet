@@ -7,11 +7,14 @@ import ./problem { Problem }
 // in any order, and two amounts for the same one are added. `name` is only used in failures.
 pub data Exposure { name: Text, amounts: List<(Text, F64)> }
 
-pub data Term { row: Size, weight: F64 }
+pub type Weight = F64 where -2.0 <= it <= 2.0
+pub type Scale = F64 where it > 0.0 and it.is_finite()
+
+pub data Term { row: Size, weight: Weight }
 
 // An exposure's amounts that aren't zero, in the order of a table's rows. They're divided by
-// 2^exponent, which brings the largest near 1, so that its square can't overflow or vanish.
-pub data Weights { terms: List<Term>, exponent: Int }
+// `scale`, which brings the largest near 1, so that its square can't overflow or vanish.
+pub data Weights { terms: List<Term>, scale: Scale }
 
 // The sum of the amounts that have this name, in the order that they were given.
 pub spec fn total_for(name: Str, amounts: [(Text, F64)]) -> F64 {
@@ -23,7 +26,7 @@ pub spec fn total_for(name: Str, amounts: [(Text, F64)]) -> F64 {
 // Whether the terms are these amounts, scaled: one for each that isn't zero, on the same row.
 pub spec fn Weights.stand_for(self, amounts: [F64]) -> Bool {
   are_scaled = every term in @terms {
-    term.row < amounts.size and identical(term.weight, amounts[term.row].ldexp(-@exponent))
+    term.row < amounts.size and identical(term.weight, amounts[term.row] / @scale)
   }
 
   are_in_order = every at in 1..@terms.size { @terms[at - 1].row < @terms[at].row }
@@ -65,24 +68,42 @@ pub fn Weights.by_row(amounts: [F64], names: Names) -> Weights fails Problem {
 
   var largest = 0.0
   for row, amount in amounts {
+    invariant largest >= 0.0 and largest.is_finite()
+    invariant every earlier in amounts[..row] { earlier.abs() <= largest }
+
     if not amount.is_finite() { fail :bad_amount(names.list[row]) }
     largest = max(largest, amount.abs())
   }
 
-  (_, exponent) = largest.frexp()
+  scale = scale_for(largest)
   var terms = List<Term>()
   for row, amount in amounts {
-    invariant Weights { terms, exponent }.stand_for(amounts[..row])
+    invariant Weights { terms, scale }.stand_for(amounts[..row])
 
-    if amount != 0.0 { terms.push(Term { row, weight: amount.ldexp(-exponent) }) }
+    if amount != 0.0 { terms.push(Term { row, weight: amount / scale }) }
   }
 
-  Weights { terms, exponent }
+  Weights { terms, scale }
+}
+
+// Returns the largest power of two that's no larger, since dividing by one doesn't round.
+fn scale_for(largest: F64) -> Scale {
+  proved require largest >= 0.0 and largest.is_finite()
+
+  claim largest / result <= 2.0
+
+  if largest == 0.0 { return 1.0 }
+
+  // The power always passes this test, but the prover can't follow `frexp` or `ldexp`.
+  power = 1.0.ldexp(largest.frexp().1 - 1)
+  if 0.0 < power <= largest and largest / power <= 2.0 { power } else { largest }
 }
 
 // Turns the variance of the terms into a risk in the caller's units.
 pub fn Weights.risk(self, variance: F64) -> F64 fails Problem {
-  risk = variance.sqrt().ldexp(@exponent)
+  claim if succeeds and variance >= 0.0 { result >= 0.0 and result.is_finite() }
+
+  risk = variance.sqrt() * @scale
   if risk == F64.infinity() { fail :risk_overflows }
   risk
 }

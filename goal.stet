@@ -21,7 +21,7 @@ pub fn Goal.new(original: Table, exposures: [Exposure], tolerance: Tolerance) ->
   for exposure in exposures {
     weights = Weights.of(exposure, original.series)
     variance = original.variance_of(weights) else fail :negative_variance(exposure.name)
-    allowance = tolerance.allowance(weights.risk(variance)).ldexp(-weights.exponent)
+    allowance = tolerance.allowance(weights.risk(variance)) / weights.scale
     aims.push(Aim {
       terms: weights.terms,
       risk: variance.sqrt(),

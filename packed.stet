@@ -152,12 +152,16 @@ pub fn PackedTable.rows(self) -> List<List<F64>> {
 
 // Returns the standard deviation of the exposure's gain, straight from the vectors.
 pub fn PackedTable.risk(self, exposure: Exposure) -> F64 fails Problem {
+  claim if succeeds { result >= 0.0 and result.is_finite() }
+
   weights = Weights.of(exposure, @series)
   weights.risk(@variance_of(weights))
 }
 
 // The same, for one amount for each series, in the order of `names`.
 pub fn PackedTable.risk_by_row(self, amounts: [F64]) -> F64 fails Problem {
+  claim if succeeds { result >= 0.0 and result.is_finite() }
+
   weights = Weights.by_row(amounts, @series)
   weights.risk(@variance_of(weights))
 }
@@ -165,21 +169,38 @@ pub fn PackedTable.risk_by_row(self, amounts: [F64]) -> F64 fails Problem {
 internal simd fn PackedTable.variance_of(self, weights: Weights) -> F64 {
   proved require every term in weights.terms { term.row < @vectors.size }
 
-  claim not (result < 0.0)
+  // A NaN wouldn't meet this.
+  claim result >= 0.0
 
   var totals = List.filled(@factor_count(), 0.0), variance = 0.0
   for term in weights.terms {
+    invariant variance >= 0.0
+    invariant every total in totals { not total.is_nan() }
+
     vector = @vectors[term.row]
     add_scaled(edit totals, vector.loadings, term.weight / F64(unit))
     variance += term.weight * term.weight * vector.own_variance()
   }
 
-  for total in totals { variance += total * total }
+  for total in totals {
+    invariant variance >= 0.0
+
+    variance += total * total
+  }
+
   variance
 }
 
 inline fn add_scaled(edit totals: [F64], loadings: [Loading], scale: F64) {
   require loadings.size <= totals.size
+  proved require -1.0 <= scale <= 1.0
+  proved require every total in totals { not total.is_nan() }
 
-  for factor, loading in loadings { totals[factor] += scale * F64(loading) }
+  claim every total in totals { not total.is_nan() }
+
+  for factor, loading in loadings {
+    invariant every total in totals { not total.is_nan() }
+
+    totals[factor] += scale * F64(loading)
+  }
 }
