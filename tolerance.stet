@@ -45,7 +45,10 @@ spec fn keeps_risk(
 ) -> Bool {
   before = original.risk(exposure) catch _ { return false }
   after = restored.risk(exposure) catch _ { return false }
-  (after - before).abs() <= tolerance.allowance(before)
+
+  // This doesn't call `allowance`, or a slip there would change the claim along with the code.
+  moved = (after - before).abs()
+  moved <= tolerance.risk * before or moved <= tolerance.risk_floor
 }
 
 pub spec fn keeps_correlations(

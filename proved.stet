@@ -1,0 +1,31 @@
+// Rules about several calls, in terms of just what a caller passes in and gets back.
+
+import ./corrpack { Exposure, PackedTable, Table, Tolerance, decode, encode }
+import ./packed
+
+// From the caller's lists to the decoded table, each pair of names keeps its own correlation.
+pub proof fn names_keep_their_correlation(
+  names: [Text],
+  rows: [List<F64>],
+  exposures: [Exposure],
+  limits: Tolerance,
+  yesterday: PackedTable,
+  i: Size,
+  j: Size,
+) {
+  require j < i < names.size
+
+  claim if Table.new(names, rows) returns source
+      and encode(source, exposures, limits, yesterday) returns encoded {
+    restored = decode(encoded.bytes, yesterday)
+    given = (rows[i][j] + rows[j][i]) / 2.0
+    restored.correlation(names[i], names[j]) is some(found)
+      and restored.correlation(names[j], names[i]) == found
+      and (found - given).abs() <= limits.correlation
+  }
+
+  if Table.new(names, rows) returns source
+      and encode(source, exposures, limits, yesterday) returns encoded {
+    packed.is_symmetric_with_ones(encoded.restored, i, j)
+  }
+}
