@@ -6,6 +6,7 @@ import ./directions { Directions }
 import ./fitting
 import ./goal { Goal }
 import ./packed { PackedTable, Vector, factor_count }
+import ./repairing
 import ./rounding
 
 // If yesterday's series need more new factors than this, it's better to start again.
@@ -23,7 +24,9 @@ pub fn pack(goal: Goal, yesterday: PackedTable) -> List<u8> {
     return packing.bytes
   }
 
-  from_scratch(goal).or_better(reusing).bytes
+  best = from_scratch(goal).or_better(reusing)
+  if best.is_within_tolerance { return best.bytes }
+  best.or_better(from_repair(goal)).bytes
 }
 
 fn from_yesterday(goal: Goal, yesterday: PackedTable) -> Packing? {
@@ -58,6 +61,11 @@ fn from_scratch(goal: Goal) -> Packing {
   if packing.is_within_tolerance { return packing }
 
   packing.or_better(Packing.new(goal, rounding.with_full_length(exact), zeros, empty))
+}
+
+fn from_repair(goal: Goal) -> Packing? {
+  zeros = List.filled(goal.original.size(), Vector.zero())
+  Packing.new(goal, try repairing.repair(goal), zeros, PackedTable.empty())
 }
 
 type Packing { bytes: List<u8>, is_within_tolerance: Bool }

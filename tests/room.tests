@@ -1,0 +1,109 @@
+// How much room the search needs. If some valid table is within 90% of each tolerance, encoding has
+// to succeed, however impossible the original is.
+
+import corrpack { Exposure, Table, Tolerance, decode, encode }
+import math
+import random
+import ./plain
+
+const share = 0.9
+
+fn names_for(size: Size) -> List<Text> { List.filled_by(size, row => "s{row}") }
+
+fn table_of(size: Size, entry: fn(Int, Int) -> F64) -> List<List<F64>> {
+  List.filled_by(size, i => List.filled_by(size, j => if i == j { 1.0 } else { entry(i, j) }))
+}
+
+fn expect_success(rows: [List<F64>], exposures: [Exposure], tolerance: Tolerance) {
+  names = names_for(rows.size)
+  restored = decode(encode(Table.new(names, rows), exposures, tolerance).bytes)
+  plain.expect_promises(restored, names, rows, exposures, tolerance)
+}
+
+test "three series that are all opposed" {
+  correlation = each(0.56, 0.6, 0.8, 1.0)
+  expect_success(table_of(3, (_, _) => -1.0), [], Tolerance { risk: 0.0, correlation })
+}
+
+// The nearest valid table has every correlation at -1 / (size - 1).
+test "series that are all too opposed need a tenth more than their distance, and can't do with less" {
+  size = each(3, 4, 7, 16)
+  lowest = -1.0 / F64(size - 1)
+  distance = each(1e-5, 0.01, 0.3, 1.0 + lowest)
+  rows = table_of(size, (_, _) => lowest - distance)
+  expect_success(rows, [], Tolerance { risk: 0.0, correlation: distance / share })
+
+  too_little = Tolerance { risk: 0.0, correlation: 0.99 * distance }
+  expect encode(Table.new(names_for(size), rows), [], too_little) fails :correlation_missed(_, _)
+}
+
+// Returns a valid table of this rank, in which these amounts are a perfect hedge.
+fn valid_table(hedge: [F64], rank: Size, edit rng: random.Rng) -> List<List<F64>> {
+  var vectors = List.filled(hedge.size, List<F64>())
+  for _ in 0..rank {
+    factor = hedge.map(_ => rng.normal())
+    along = math.dot(factor, hedge) / math.dot(hedge, hedge)
+    for row, amount in hedge { vectors[row].push(factor[row] - along * amount) }
+  }
+
+  // Scaling the series changes the sizes of the hedge's amounts, but not their signs.
+  lengths = vectors.map(vector => math.dot(vector, vector).sqrt())
+  table_of(hedge.size, (i, j) => math.dot(vectors[i], vectors[j]) / (lengths[i] * lengths[j]))
+}
+
+type Series = Int where 3 <= it <= 10
+type Samples = Int where 0 <= it <= 12
+type Digits = Int where 0 <= it <= 5
+
+test "a valid table within 90% of each tolerance is enough" (
+  size: Series,
+  samples: Samples,
+  digits: Digits,
+  seed: u16,
+) {
+  var rng = random.new(seed)
+  hedge = List.filled_by(size, _ => rng.normal())
+  rank = rng.between(1, size - 1)
+  valid = valid_table(hedge, rank, edit rng)
+
+  // Every entry is moved by the whole distance. If each move lowers the hedge's variance, there's
+  // no valid table that's any nearer.
+  distance = 0.1.powi(digits) * (0.1 + 0.9 * rng.float())
+  noise = List.filled_by(size * size, _ => rng.normal())
+  is_hardest = each(true, false)
+  rows = table_of(size, (i, j) => {
+    way = if is_hardest {
+      -(hedge[i] * hedge[j])
+    } else {
+      noise[i * size + j] + noise[j * size + i]
+    }
+
+    (valid[min(i, j)][max(i, j)] + distance.copysign(way)).clamp(-1.0, 1.0)
+  })
+
+  names = names_for(size)
+  var exposures = List<Exposure>(), risk = 0.0
+  for number in 0..samples {
+    held = rng.sample(names, rng.between(2, size))
+    exposure = Exposure { name: "book {number}", amounts: held.map(name => (name, rng.normal())) }
+
+    // The promise leaves out nearly perfect hedges, and a negative variance is refused.
+    largest = exposure.amounts.map(((_, amount)) => amount.abs()).max() else 0.0
+    before = plain.variance(names, rows, exposure)
+    if before < (0.01 * largest).powi(2) { continue }
+    after = max(plain.variance(names, valid, exposure), 0.0)
+    risk = max(risk, ((after / before).sqrt() - 1.0).abs())
+    exposures.push(exposure)
+  }
+
+  expect_success(rows, exposures, Tolerance {
+    risk: max(risk / share, 1e-3),
+    correlation: distance / share,
+  })
+}
+
+test "a peg's hedge is kept within its floor while the rest of the table is repaired" {
+  rows = table_of(4, (i, j) => if i + j == 1 { 1.0 } else { -1.0 })
+  peg = Exposure { name: "peg", amounts: [("s0", 1e6), ("s1", -1e6)] }
+  expect_success(rows, [peg], Tolerance { risk: 0.01, correlation: 0.6, risk_floor: 1e3 })
+}
