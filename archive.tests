@@ -42,6 +42,12 @@ test "any other table for yesterday is refused" {
   }
 }
 
+test "all of yesterday's fingerprint has to match" {
+  var bytes = tuesday_bytes()
+  bytes[4 + each(0..fingerprint_size)] ^= 1
+  expect read(with_checksum(bytes[..bytes.size - 4]), monday()) fails :wrong_yesterday
+}
+
 test "reading gives the vectors that the changes make" (rows: List<(Text, Level, List<i16>)>) {
   var names = Names.empty(), changes = List<Change>(), vectors = List<Vector>()
   for (name, level, codes) in rows {

@@ -75,3 +75,23 @@ test "a perfect hedge has no risk, even if rounding makes its variance negative"
 test "a risk that doesn't fit in a float is refused" {
   expect pair(1.0).risk(holding(1e308, 1e308)) fails :risk_overflows
 }
+
+// The three amounts add up to 3, so errors of 1e-6 could explain a variance of -9e-6.
+test "a negative variance counts as 0 only if rounding in the entries could explain it" {
+  all = Exposure { name: "all", amounts: [("a", 1.0), ("b", 1.0), ("c", 1.0)] }
+  (variance, is_explained) = each((-8e-6, true), (-10e-6, false))
+  entry = (variance - 3.0) / 6.0
+  source =
+    Table.new(["a", "b", "c"], [[1.0, entry, entry], [entry, 1.0, entry], [entry, entry, 1.0]])
+  if is_explained {
+    expect source.risk(all) == 0.0
+  } else {
+    expect source.risk(all) fails :negative_variance("all")
+  }
+}
+
+test "a nearly perfect hedge's risk keeps all of its digits" {
+  correlation = 1.0 - 1e-13
+  expected = 0.7 * (2.0 * (1.0 - correlation)).sqrt()
+  expect pair(correlation).risk(holding(0.7, -0.7)).is_near(expected, 1e-12 * expected)
+}

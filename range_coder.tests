@@ -56,3 +56,11 @@ test "bytes that are cut short are refused" {
   bytes = written(items)
   for size in 0..bytes.size { expect reads_as(bytes[..size], items) fails Unreadable {} }
 }
+
+test "a reader notices an extra byte, or a last one that's off" {
+  items = List.filled_by(40, i => Item.number(i * i))
+  var bytes = written(items)
+  expect not reads_as(bytes + [0], items)
+  bytes[bytes.size - 1] += 1
+  expect not reads_as(bytes, items)
+}

@@ -17,10 +17,10 @@ const aimed_share = 0.93
 const accepted_share = 0.97
 
 // It usually takes a few dozen at most. A nearly perfect hedge can take hundreds.
-const max_rounds = 2_000
+const round_limit = 2_000
 
 // Returns vectors that are within tolerance, or none if it finds none.
-pub fn repair(goal: Goal) -> Directions? {
+pub fn repair(goal: Goal, max_rounds: Size = round_limit) -> Directions? {
   size = goal.original.size()
   var limits = try Limits.new(goal, aimed_share)
   var valid = List.filled_by(size, row => copy goal.original.row(row))

@@ -32,6 +32,14 @@ test "only the floor lets a risk of 0 move" {
   expect verify(restored(), original(1.0), hedge(), tight) fails :risk_missed("hedge")
 }
 
+// The original risk is 50, so it has to move by 50.
+test "a risk may move by the larger of its share and the floor, and not by their sum" {
+  by_floor = Tolerance { risk: 0.6, correlation: 2.0, risk_floor: 50.0 }
+  expect verify(restored(), original(0.875), hedge(), by_floor) succeeds
+  by_neither = Tolerance { ..by_floor, risk_floor: 49.9 }
+  expect verify(restored(), original(0.875), hedge(), by_neither) fails :risk_missed("hedge")
+}
+
 test "a correlation may move by its tolerance, and no more" {
   source = original(each(0.25, 0.75))
   expect verify(restored(), source, [], Tolerance { risk: 0.0, correlation: 0.25 }) succeeds

@@ -69,6 +69,21 @@ test "a table with none of yesterday's series stands alone" {
   expect decode(tuesday.bytes).names() == ["tin", "zinc"]
 }
 
+test "a table stands alone if undoing yesterday's vectors would take more bytes" {
+  market = Market.new(12)
+  fine = Tolerance { risk: 0.0, correlation: 1e-5 }
+  monday = encode(market.correlations(), [], fine).restored
+  rows = List.filled_by(12, i => List.filled_by(12, j => if i == j { 1.0 } else { 0.0 }))
+  expect not needs_yesterday(
+    encode(
+      Table.new(market.names, rows),
+      [],
+      Tolerance { risk: 0.0, correlation: 0.01 },
+      monday,
+    ).bytes
+  )
+}
+
 test "a skipped day is noticed" {
   var market = Market.new(12, 20), last = List<u8>()
   var days: List<PackedTable> = [PackedTable.empty()]
