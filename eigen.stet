@@ -54,10 +54,16 @@ inline fn turn(edit a: [F64], edit b: [F64], tangent: F64) {
   }
 }
 
-// Returns a vector for each row. Their dot products are the matrix without its negative values, and
-// the largest factor comes first.
-pub fn Eigen.positive_vectors(self) -> List<List<F64>> {
-  var kept = List.filled_by(@values.size, at => at).filter(at => @values[at] > 0.0)
-  kept.sort_by(at => -@values[at])
-  List.filled_by(@axes.size, row => kept.map(at => @values[at].sqrt() * @axes[at][row]))
+// Each returns a vector for each row, with the largest factor first. The matrix is the dot products
+// of the positive vectors, less those of the negative ones.
+pub fn Eigen.positive_vectors(self) -> List<List<F64>> { @vectors_for(@values) }
+
+pub fn Eigen.negative_vectors(self) -> List<List<F64>> {
+  @vectors_for(@values.map(value => -value))
+}
+
+fn Eigen.vectors_for(self, values: [F64]) -> List<List<F64>> {
+  var kept = List.filled_by(values.size, at => at).filter(at => values[at] > 0.0)
+  kept.sort_by(at => -values[at])
+  List.filled_by(@axes.size, row => kept.map(at => values[at].sqrt() * @axes[at][row]))
 }

@@ -33,8 +33,9 @@ test "any matrix is its positive part less its opposite's, whatever came before"
   matrix = List.filled_by(size, i => List.filled_by(size, j => halves[i][j] + halves[j][i]))
   eigen.align(matrix)
   positive = products(eigen.positive_vectors())
+  negative = products(eigen.negative_vectors())
   eigen.align(matrix.map(row => row.map(entry => -entry)))
-  negative = products(eigen.positive_vectors())
+  expect_near(products(eigen.positive_vectors()), negative)
 
   expect_near(
     List.filled_by(size, i => List.filled_by(size, j => positive[i][j] - negative[i][j])),

@@ -19,6 +19,9 @@ const accepted_share = 0.97
 // It usually takes a few dozen at most. A nearly perfect hedge can take hundreds.
 const round_limit = 2_000
 
+// Below this, the sign of a sum over the push may come from rounding alone.
+const faintest_push = 1e-9
+
 // Returns vectors that are within tolerance, or none if it finds none.
 pub fn repair(goal: Goal, max_rounds: Size = round_limit) -> Directions? {
   size = goal.original.size()
@@ -29,19 +32,22 @@ pub fn repair(goal: Goal, max_rounds: Size = round_limit) -> Directions? {
     target = minus(limits.nearest(plus(valid, push)), push)
     eigen.align(target)
     vectors = eigen.positive_vectors()
-    valid = vectors.map(a => vectors.map(b => math.dot(a, b)))
-    push = minus(valid, target)
+    valid = products(vectors)
+    push = products(eigen.negative_vectors())
 
     directions = with_length_one(vectors)
     if is_accepted(directions, goal) { return directions }
 
     // The push has no negative values, so its product with any valid table is at least 0. If that
     // of every table within the limits is less, then none of them is valid.
-    if limits.ceiling(push) < 0.0 { return none }
+    is_pushing = push.any(row => row.any(entry => entry > faintest_push))
+    if is_pushing and limits.ceiling(push) < 0.0 { return none }
   }
 
   none
 }
+
+fn products(vectors: [List<F64>]) -> Matrix { vectors.map(a => vectors.map(b => math.dot(a, b))) }
 
 fn plus(a: Matrix, b: Matrix) -> Matrix {
   List.filled_by(a.size, i => List.filled_by(a.size, j => a[i][j] + b[i][j]))

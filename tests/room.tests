@@ -93,17 +93,39 @@ test "a valid table within 90% of each tolerance is enough" (
     if before < (0.01 * largest).powi(2) { continue }
     after = max(plain.variance(names, valid, exposure), 0.0)
     risk = max(risk, ((after / before).sqrt() - 1.0).abs())
+
+    // It also leaves out a risk that may hardly move, since a loading's step is too coarse for it.
+    risk = max(risk, share * 1e-5 * largest / before.sqrt())
     exposures.push(exposure)
   }
 
-  expect_success(rows, exposures, Tolerance {
-    risk: max(risk / share, 1e-3),
-    correlation: distance / share,
-  })
+  expect_success(rows, exposures, Tolerance { risk: risk / share, correlation: distance / share })
 }
 
 test "a peg's hedge is kept within its floor while the rest of the table is repaired" {
   rows = table_of(4, (i, j) => if i + j == 1 { 1.0 } else { -1.0 })
   peg = Exposure { name: "peg", amounts: [("s0", 1e6), ("s1", -1e6)] }
   expect_success(rows, [peg], Tolerance { risk: 0.01, correlation: 0.6, risk_floor: 1e3 })
+}
+
+// The search passes through a valid table that's out of tolerance, and once took that for hopeless.
+test "a repair carries on when nothing is pushing back" {
+  (a, b) = (-0.8940713852125816, 0.9503625493812624)
+  rows: List<List<F64>> = [[1.0, -1.0, a], [-1.0, 1.0, b], [a, b, 1.0]]
+  exposures = [
+    Exposure { name: "pair", amounts: [("s0", -1.2494606621845779), ("s2", 0.12425416567319228)] },
+    Exposure {
+      name: "all",
+      amounts: [
+        ("s2", -0.12269011752821213),
+        ("s0", -1.1384210021301322),
+        ("s1", -0.972590998149392),
+      ],
+    },
+  ]
+
+  expect_success(rows, exposures, Tolerance {
+    risk: 0.0031494706709680464 / share,
+    correlation: 0.013171497445885194 / share,
+  })
 }
