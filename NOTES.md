@@ -3,6 +3,7 @@
 ## Open questions
 - **What is "risk"?** It's taken to be a standard deviation, the square root of the variance. An exposure's amounts already include each series' volatility, since a correlation table has none.
 - **How close must the entries be?** SPEC.md only bounds the sample exposures' risks, which would leave the rest of the table free to be anything. So the caller also gives a bound on each correlation, and can turn it off.
+- **When may encoding fail?** SPEC.md lets it report failure, and doesn't say when. It's taken to have to succeed whenever some valid table is within 90% of each tolerance, with the exceptions that README.md gives.
 
 ## Rules that must always hold
 1. A restored table is exactly symmetric, and has exactly 1 on its diagonal.

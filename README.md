@@ -42,6 +42,8 @@ On the next day, pass `encoded.restored` as the last argument of `encode`, and l
 - `correlation` is how far any entry may move, which is what protects the others. With 2.0, only the samples count.
 - `risk_floor` is an amount by which any risk may move, and is 0 unless you set it. A nearly perfect hedge needs it, because a restored correlation is only good to about 1e-7. A thousandth of the hedge's largest amount is usually enough.
 
+An impossible original can't come back closer than the nearest valid table. **If some valid table is within 90% of each tolerance, expect `encode` to succeed.** Three series with every correlation -1 are 0.5 from a valid table, so they need a `correlation` of 0.56. With less room than that, it may fail though an answer exists. It may also fail for a `correlation` under 1e-6, a risk that may move by less than 1e-5 of its exposure's largest amount, or a nearly perfect hedge, whose risk is under a hundredth of that amount.
+
 ## Size and speed
 These are from bench/main.stet, on one core, for a made-up market with a 250-day window and 60 sample exposures. Real tables will differ.
 
@@ -56,16 +58,27 @@ These are from bench/main.stet, on one core, for a made-up market with a 250-day
 
 For the last row, decoding takes 5 ms, and one risk over every series takes 20 µs. The format is described at the top of archive.stet.
 
+An impossible table with a tight tolerance is slower and larger, as it may need a factor for most series. With 1,000 series, encoding or refusing one took 20 to 45 s. A nearly perfect hedge in such a table can take far longer: the search gives up after 2,000 rounds, of about 1.5 s each at that size.
+
 ## How sure it is
 **Proved,** for every packed table:
-- It's exactly symmetric, and has exactly 1 on its diagonal.
-- In exact arithmetic, its entries give no exposure a negative variance. The proof is about whole numbers of at most 2^52, and each entry is proved to be such a number divided by 2^52, which an F64 holds exactly. The variance that `risk` works out in floats is never below 0 either.
+- It's exactly symmetric, has exactly 1 on its diagonal and has no entry past ±1. That holds whether you read it by `entry`, `correlation` or `rows()`.
+- In exact arithmetic, its entries give no exposure a negative variance. The proof is about whole numbers of at most 2^52, and each entry is proved to be such a number divided by 2^52. That an F64 holds that quotient exactly is taken as known.
+- The variance that it works out in floats is at least 0, and never a NaN. So any risk that `risk` or `risk_by_row` returns is a finite number of at least 0.
 - No two rows have the same name, and `correlation(a, b)` is the entry in the row and column that have those names.
+
+**Proved,** for every input:
+- `Table.new` accepts exactly the square tables with distinct names whose entries are correlations, to within 1e-6. Each entry is the mean of the two that you gave for its pair of names.
+- Before either kind of `risk` adds anything up, each of the exposure's amounts is on the row of its own name. Those for one name are added, none is lost or counted twice, and all are divided by one scale. An unknown name, or a total that isn't finite, is refused. The sum over those rows is only tested.
 - No bytes can make `decode` panic, short of running out of memory.
 
-**Checked on every call** of `encode`, with a proof that the check can't be skipped: the bytes decode to `restored`, its names are the original's in the same order, and each sample's risk and each correlation is within tolerance of that day's table.
+**Checked on every call** of `encode`, with a proof that the check can't be skipped:
+- The bytes decode to `restored`, and its names are the original's in the same order.
+- Each correlation is within tolerance of that day's table. proved.stet follows that all the way, from the lists that you gave `Table.new` to `correlation(a, b)` of the decoded bytes.
+- Each sample's risk has moved by no more than its share or the floor, as the two `risk` methods work it out.
 
 **Only tested:**
-- That `Table.new` keeps each entry in its place, that both kinds of `risk` are the exposure's standard deviation, and that a tolerance allows what it says. These are compared with plain sums over written-out tables.
-- That encoding succeeds, ends, makes small tables and reuses yesterday's vectors. It's a search, so it can fail where some valid table would just have met the tolerance.
+- That both kinds of `risk` are the exposure's standard deviation, which is compared with plain sums over written-out tables, and that `verify` refuses nothing that's within tolerance.
+- That encoding succeeds, ends, doesn't panic, makes small tables and reuses yesterday's vectors. The rule of 90% is tested on generated tables of 3 to 10 series with up to 12 exposures, including ones that no valid table is any nearer to.
+- That old bytes can still be read. tests/version_1/ holds tables in version 1 of the format, which have to decode to the same names and entries, bit for bit.
 - That damaged bytes and the wrong yesterday are refused. That rests on a CRC-32 and a 64-bit fingerprint, which catch accidents and not forgery.
