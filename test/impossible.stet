@@ -1,10 +1,10 @@
-// Repairs a table of 300 series that rounding made impossible, and gives up on a hopeless request.
+// Repairs a table of 200 series that rounding made impossible, and gives up on a hopeless request.
 
 import corrpack { Table, Tolerance }
 import ../samples/market { Market }
 
 fn main() {
-  market = Market.new(300, 75)
+  market = Market.new(200, 50)
   exposures = market.exposures(12)
   source = Table.new(market.names, market.rows().map(row => row.map(entry => entry.round_to(2))))
 
