@@ -58,7 +58,7 @@ These are from bench/main.stet, on one core, for a made-up market with a 250-day
 
 For the last row, decoding takes 5 ms, and one risk over every series takes 20 µs. The format is described at the top of archive.stet.
 
-An impossible table with a tight tolerance is slower and larger, as it may need a factor for most series. With 1,000 series, encoding or refusing one took 20 to 45 s. A nearly perfect hedge in such a table can take far longer: the search gives up after 2,000 rounds, of about 1.5 s each at that size.
+An impossible table with a tight tolerance is slower and larger, as it may need a factor for most series. With 1,000 series, encoding or refusing one took 15 to 40 s. A nearly perfect hedge in such a table can take far longer: the search gives up after 2,000 rounds, of about 1.5 s each at that size.
 
 ## How sure it is
 **Proved,** for every packed table:
