@@ -129,3 +129,21 @@ test "a repair carries on when nothing is pushing back" {
     correlation: 0.013171497445885194 / share,
   })
 }
+
+fn spread(long: Int, short: Int) -> Exposure {
+  Exposure { name: "spread", amounts: [("s{long}", 1e6), ("s{short}", -1e6)] }
+}
+
+// With 0.2 for both of the third series' correlations, the table is valid.
+test "a close hedge is kept though its two series disagree about a third" {
+  rows: List<List<F64>> = [[1.0, 0.9999, 0.4], [0.9999, 1.0, 0.0], [0.4, 0.0, 1.0]]
+  expect_success(rows, [spread(0, 1)], Tolerance { risk: 0.01, correlation: 0.2 / share })
+}
+
+// The spread lets its correlation move by about 1e-7, which is only a few of a loading's steps.
+test "a close hedge is kept when the repaired vectors are rounded" {
+  angles = [0.0, 0.99994.acos(), 0.4449, 0.0184]
+  rows =
+    table_of(4, (i, j) => (angles[i] - angles[j]).cos().round_to(if i + j == 1 { 5 } else { 3 }))
+  expect_success(rows, [spread(0, 1)], Tolerance { risk: 0.001, correlation: 0.0006 })
+}
