@@ -47,8 +47,12 @@ fn valid_table(hedge: [F64], rank: Size, edit rng: random.Rng) -> List<List<F64>
   }
 
   // Scaling the series changes the sizes of the hedge's amounts, but not their signs.
+  correlations_of(vectors)
+}
+
+fn correlations_of(vectors: [List<F64>]) -> List<List<F64>> {
   lengths = vectors.map(vector => math.dot(vector, vector).sqrt())
-  table_of(hedge.size, (i, j) => math.dot(vectors[i], vectors[j]) / (lengths[i] * lengths[j]))
+  table_of(vectors.size, (i, j) => math.dot(vectors[i], vectors[j]) / (lengths[i] * lengths[j]))
 }
 
 type Series = Int where 3 <= it <= 10
@@ -146,4 +150,60 @@ test "a close hedge is kept when the repaired vectors are rounded" {
   rows =
     table_of(4, (i, j) => (angles[i] - angles[j]).cos().round_to(if i + j == 1 { 5 } else { 3 }))
   expect_success(rows, [spread(0, 1)], Tolerance { risk: 0.001, correlation: 0.0006 })
+}
+
+// Returns a valid table of forward curves, and the rows that closely follow the one before.
+fn curves(size: Size, edit rng: random.Rng) -> (List<List<F64>>, List<Int>) {
+  rank = rng.between(2, size + 2)
+  closeness = 0.1.pow(1.0 + 2.0 * rng.float())
+  var vectors = List<List<F64>>(), followers = List<Int>()
+  for row in 0..size {
+    if row > 0 and rng.below(2) == 0 {
+      vectors.push(vectors[row - 1].map(loading => loading + closeness * rng.normal()))
+      followers.push(row)
+    } else {
+      vectors.push(List.filled_by(rank, _ => rng.normal()))
+    }
+  }
+
+  (correlations_of(vectors), followers)
+}
+
+// README.md's promise stops at a `correlation` of 1e-5.
+type CoarseDigits = Int where 0 <= it <= 4
+
+test "it's enough too when the samples are close hedges" (
+  size: Series,
+  digits: CoarseDigits,
+  seed: u16,
+) {
+  var rng = random.new(seed)
+  (valid, followers) = curves(size, edit rng)
+
+  // A spread's own correlation moves far less than the others, so that it stays a close hedge.
+  distance = 0.1.powi(digits) * (0.1 + 0.9 * rng.float())
+  spread_share = 0.3 * 0.1.pow(3.5 * rng.float())
+  noise = List.filled_by(size * size, _ => rng.normal())
+  rows = table_of(size, (i, j) => {
+    entry = valid[min(i, j)][max(i, j)]
+    is_spread = (i - j).abs() == 1 and followers.has(max(i, j))
+    move = if is_spread { min(distance, spread_share * (1.0 - entry)) } else { distance }
+    (entry + move.copysign(noise[i * size + j] + noise[j * size + i])).clamp(-1.0, 1.0)
+  })
+
+  // Each spread's amounts are 1e6. One that's nearly perfect needs a floor of a thousandth of that.
+  names = names_for(size)
+  risk_floor = each(0.0, 1e3)
+  var exposures = List<Exposure>(), risk = 0.0
+  for row in followers {
+    exposure = spread(row, row - 1)
+    before = plain.variance(names, rows, exposure).sqrt()
+    if before < 1e4 and risk_floor == 0.0 { continue }
+    moved = max((plain.variance(names, valid, exposure).sqrt() - before).abs(), share * 10.0)
+    if moved > share * risk_floor { risk = max(risk, moved / before) }
+    exposures.push(exposure)
+  }
+
+  tolerance = Tolerance { risk: risk / share, correlation: distance / share, risk_floor }
+  expect_success(rows, exposures, tolerance)
 }
