@@ -42,7 +42,7 @@ On the next day, pass `encoded.restored` as the last argument of `encode`, and l
 - `correlation` is how far any entry may move, which is what protects the others. With 2.0, only the samples count.
 - `risk_floor` is an amount by which any risk may move, and is 0 unless you set it. A nearly perfect hedge needs it, because a restored correlation is only good to about 1e-7. A thousandth of the hedge's largest amount is usually enough.
 
-An impossible original can't come back closer than the nearest valid table. **If some valid table is within 90% of each tolerance, expect `encode` to succeed.** Three series with every correlation -1 are 0.5 from a valid table, so they need a `correlation` of 0.56. With less room than that, it may fail though an answer exists. It may also fail for a `correlation` under 1e-6, a risk that may move by less than 1e-5 of its exposure's largest amount, or a nearly perfect hedge, whose risk is under a hundredth of that amount.
+An impossible original can't come back closer than the nearest valid table. **If some valid table is within 90% of each tolerance, expect `encode` to succeed.** Three series with every correlation -1 are 0.5 from a valid table, so they need a `correlation` of 0.56. With less room than that, it may fail though an answer exists. It may also fail near the format's precision: for a `correlation` under 1e-5, or a risk that may move by less than 1e-5 of its exposure's largest amount. A nearly perfect hedge, whose risk is under a hundredth of that amount, has to be free to move by a thousandth of it, and may need more if it holds hundreds of series.
 
 ## Size and speed
 These are from bench/main.stet, on one core, for a made-up market with a 250-day window and 60 sample exposures. Real tables will differ.
@@ -58,7 +58,7 @@ These are from bench/main.stet, on one core, for a made-up market with a 250-day
 
 For the last row, decoding takes 5 ms, and one risk over every series takes 20 µs. The format is described at the top of archive.stet.
 
-An impossible table with a tight tolerance is slower and larger, as it may need a factor for most series. With 1,000 series, encoding or refusing one took 15 to 40 s. A nearly perfect hedge in such a table can take far longer: the search gives up after 2,000 rounds, of about 1.5 s each at that size.
+An impossible table with a tight tolerance is slower and larger, as it may need a factor for most series. With 1,000 series, encoding or refusing one took 15 to 40 s. A nearly perfect hedge in such a table can take far longer: the search gives up after 512 rounds, of about 1.5 s each at that size.
 
 ## How sure it is
 **Proved,** for every packed table:
@@ -79,6 +79,6 @@ An impossible table with a tight tolerance is slower and larger, as it may need 
 
 **Only tested:**
 - That both kinds of `risk` are the exposure's standard deviation, which is compared with plain sums over written-out tables, and that `verify` refuses nothing that's within tolerance.
-- That encoding succeeds, ends, doesn't panic, makes small tables and reuses yesterday's vectors. The rule of 90% is tested on generated tables of 3 to 10 series with up to 12 exposures, including ones that no valid table is any nearer to.
+- That encoding succeeds, ends, doesn't panic, makes small tables and reuses yesterday's vectors. The rule of 90% is tested on generated tables of 3 to 10 series with up to 12 exposures, including close hedges, and tables that no valid one is any nearer to.
 - That old bytes can still be read. tests/version_1/ holds tables in version 1 of the format, which have to decode to the same names and entries, bit for bit.
 - That damaged bytes and the wrong yesterday are refused. That rests on a CRC-32 and a 64-bit fingerprint, which catch accidents and not forgery.

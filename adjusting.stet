@@ -6,6 +6,7 @@
 import math
 import ./directions { Directions, add_scaled }
 import ./goal { Aim, Goal }
+import ./rounding
 
 // A miss may use a share of its allowance, and the rest is left for rounding. The share grows with
 // each pass, since finer rounding costs less than another factor does.
@@ -16,6 +17,9 @@ const last_share = 0.92
 // A correction goes this much further than it has to, so that the next one doesn't undo it at once.
 const overshoot = 0.25
 
+// Settling has less room, and brings a miss back to the 0.9 where README.md promises an answer.
+const settling_overshoot = 0.1
+
 // The search gives up when this many passes haven't halved the squared misses.
 const patience = 6
 
@@ -23,14 +27,15 @@ const patience = 6
 // nearby.
 const longest_move = 0.25
 
+// Past this, a vector counts as being of length 1, since rounding leaves such a one just short.
+const full_length_squared = 1.0 - 1e-6
+
 // Returns false if it stalls, which usually means that there are too few factors.
 pub fn adjust(edit directions: Directions, goal: Goal) -> Bool {
   var to_beat = F64.max_value(), passes_left = patience, share = first_share
   var last_squares = F64.infinity()
   while passes_left > 0 {
-    var misses = Misses { share }
-    correct_entries(edit directions.vectors, goal, edit misses)
-    for aim in goal.aims { correct_risk(edit directions, aim, edit misses) }
+    misses = correct_all(edit directions, goal, Misses { share, overshoot })
     if misses.count == 0 { return true }
 
     // With more misses than there are loadings to move, slow progress will never get there.
@@ -46,17 +51,41 @@ pub fn adjust(edit directions: Directions, goal: Goal) -> Bool {
   false
 }
 
+// Adjusts vectors that have no room to spare for rounding. It rounds them before each pass, so if
+// it returns true, they're within tolerance just as they'll be stored. It gives up when `max_wait`
+// passes haven't halved the squared misses.
+pub fn settle(edit directions: Directions, goal: Goal, max_wait: Int) -> Bool {
+  var to_beat = F64.max_value(), passes_left = max_wait
+  while passes_left > 0 {
+    directions = rounding.at_finest(directions)
+    misses =
+      correct_all(edit directions, goal, Misses { share: 1.0, overshoot: settling_overshoot })
+    if misses.count == 0 { return true }
+
+    passes_left -= 1
+    if misses.squares < to_beat { (to_beat, passes_left) = (misses.squares / 2.0, max_wait) }
+  }
+
+  false
+}
+
 // What one pass had to correct, in allowances.
-type Misses { share: F64, count: Int = 0, squares: F64 = 0.0 }
+type Misses { share: F64, overshoot: F64, count: Int = 0, squares: F64 = 0.0 }
 
 // Returns how much of a miss should be taken back, or none if it's acceptable.
 inline fn Misses.excess(edit self, miss: F64, allowance: F64) -> F64? {
   if miss.abs() <= @share * allowance { return none }
 
-  excess = miss - ((@share - overshoot) * allowance).copysign(miss)
+  excess = miss - ((@share - @overshoot) * allowance).copysign(miss)
   @count += 1
   @squares += (excess / allowance) * (excess / allowance)
   excess
+}
+
+fn correct_all(edit directions: Directions, goal: Goal, take misses: Misses) -> Misses {
+  correct_entries(edit directions.vectors, goal, edit misses)
+  for aim in goal.aims { correct_risk(edit directions, aim, edit misses) }
+  misses
 }
 
 simd fn correct_entries(edit vectors: [List<F64>], goal: Goal, edit misses: Misses) {
@@ -101,7 +130,7 @@ simd fn correct_risk(edit directions: Directions, aim: Aim, edit misses: Misses)
 
     // A vector that's already as long as it may be can only turn.
     would_grow = change * term.weight * (along - term.weight * length_squared) > 0.0
-    multiple = if would_grow and length_squared > 1.0 - 1e-9 { along } else { term.weight }
+    multiple = if would_grow and length_squared > full_length_squared { along } else { term.weight }
     multiples.push(multiple)
     part = totals_squared - 2.0 * multiple * along + multiple * multiple * length_squared
     slope_squared += 4.0 * term.weight * term.weight * part

@@ -64,8 +64,9 @@ fn from_scratch(goal: Goal) -> Packing {
 }
 
 fn from_repair(goal: Goal) -> Packing? {
-  zeros = List.filled(goal.original.size(), Vector.zero())
-  Packing.new(goal, try repairing.repair(goal), zeros, PackedTable.empty())
+  size = goal.original.size()
+  repaired = try repairing.repair(goal, repairing.round_limit(size))
+  Packing.new(goal, repaired, List.filled(size, Vector.zero()), PackedTable.empty())
 }
 
 type Packing { bytes: List<u8>, is_within_tolerance: Bool }

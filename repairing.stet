@@ -4,44 +4,58 @@
 // are those within tolerance, so it can't get stuck short of an answer. It steps to the nearest
 // table of each set in turn, and carries over how far the valid set had to push back (Douglas and
 // Rachford's method). Each round costs the cube of the number of series.
+//
+// Near a close hedge the two sets meet at a thin angle, and those steps become tiny. Steps on
+// vectors don't, so it finishes by settling the vectors of the table that it has reached.
 
 import math
+import ./adjusting
 import ./directions { Directions }
 import ./eigen { Eigen }
 import ./goal { Goal }
 import ./limits { Limits, Matrix, zeros }
 
-// It aims at one share of each allowance, and stops at a larger one, which still leaves room for
-// rounding. README.md promises to find a table if there's one within 0.9, which is less than both.
+// It aims at this share of each allowance. README.md promises to find a table if there's one within
+// 0.9, which is less.
 const aimed_share = 0.93
-const accepted_share = 0.97
 
-// It usually takes a few dozen at most. A nearly perfect hedge can take hundreds.
-const round_limit = 2_000
+// It usually takes under 16 rounds, but close hedges can take hundreds, and very rarely thousands.
+// They can also hide that a request is hopeless, so a large table, whose rounds are slow, gets
+// fewer.
+pub fn round_limit(size: Size) -> Size {
+  if size <= 64 { 4_096 } else { 512 }
+}
 
 // Below this, the sign of a sum over the push may come from rounding alone.
 const faintest_push = 1e-9
 
 // Returns vectors that are within tolerance, or none if it finds none.
-pub fn repair(goal: Goal, max_rounds: Size = round_limit) -> Directions? {
+pub fn repair(goal: Goal, max_rounds: Size) -> Directions? {
   size = goal.original.size()
   var limits = try Limits.new(goal, aimed_share)
   var valid = List.filled_by(size, row => copy goal.original.row(row))
   var push = zeros(size), eigen = Eigen.new(size)
-  for _ in 0..max_rounds {
+  for round in 1..=max_rounds {
     target = minus(limits.nearest(plus(valid, push)), push)
     eigen.align(target)
     vectors = eigen.positive_vectors()
     valid = products(vectors)
     push = products(eigen.negative_vectors())
 
-    directions = with_length_one(vectors)
-    if is_accepted(directions, goal) { return directions }
-
     // The push has no negative values, so its product with any valid table is at least 0. If that
     // of every table within the limits is less, then none of them is valid.
     is_pushing = push.any(row => row.any(entry => entry > faintest_push))
-    if is_pushing and limits.ceiling(push) < 0.0 { return none }
+    is_hopeless = is_pushing and limits.ceiling(push) < 0.0
+
+    // Each try comes twice as late and waits twice as long, so settling costs about what rounds do.
+    // It may use all of each allowance, so it gets a last try even when the aimed share is
+    // hopeless.
+    if round.is_power_of_two() or is_hopeless {
+      var directions = with_length_one(vectors)
+      if adjusting.settle(edit directions, goal, 4 + 2 * round) { return directions }
+    }
+
+    if is_hopeless { return none }
   }
 
   none
@@ -65,17 +79,4 @@ fn with_length_one(take vectors: List<List<F64>>) -> Directions {
   }
 
   Directions { factors: vectors.first()?.size else 0, vectors }
-}
-
-simd fn is_accepted(directions: Directions, goal: Goal) -> Bool {
-  for i, vector in directions.vectors {
-    for j, entry in goal.original.row(i)[..i] {
-      found = math.dot(vector, directions.vectors[j])
-      if not found.is_near(entry, accepted_share * goal.entry_allowance) { return false }
-    }
-  }
-
-  goal.aims.all(aim => {
-    directions.measure(aim.terms).risk.is_near(aim.risk, accepted_share * aim.allowance)
-  })
 }

@@ -119,13 +119,23 @@ fn Draft.refine(edit self, row: Size, target: [F64], base: Vector) {
   }
 }
 
+// Returns the vectors as the finest level stores them, so that `round` can reach them exactly.
+pub fn at_finest(targets: Directions) -> Directions {
+  Directions.of(targets.vectors.map(target => finest_vector(target)), targets.factors)
+}
+
+fn finest_vector(target: [F64]) -> Vector {
+  (_, vector) = round_at(0, target, Vector.zero()) else panic("a target is no longer than 1")
+  vector
+}
+
 // Rounding leaves a vector just short of length 1, and so gives its series a trace of variation of
 // its own, which spoils a perfect hedge. This rounds vectors of length 1 finely, and fills what's
 // missing with a few tiny extra factors. Equal or opposite vectors, such as those of two pegged
 // currencies, get the same filling, so their correlation is exactly 1 or -1.
 pub fn with_full_length(targets: Directions) -> Directions {
   vectors = targets.vectors.map(target => {
-    (_, vector) = round_at(0, target, Vector.zero()) else panic("a target is no longer than 1")
+    vector = finest_vector(target)
     var loadings = copy vector.loadings, missing = unit_squared - vector.length_squared
     sign = loadings.first_where(loading => loading != 0)?.sign() else 1
     loadings.grow_to(targets.factors, 0)
