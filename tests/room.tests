@@ -8,9 +8,9 @@ import ./plain
 
 const share = 0.9
 
-fn names_for(size: Size) -> List<Text> { List.filled_by(size, row => "s{row}") }
+pub fn names_for(size: Size) -> List<Text> { List.filled_by(size, row => "s{row}") }
 
-fn table_of(size: Size, entry: fn(Int, Int) -> F64) -> List<List<F64>> {
+pub fn table_of(size: Size, entry: fn(Int, Int) -> F64) -> List<List<F64>> {
   List.filled_by(size, i => List.filled_by(size, j => if i == j { 1.0 } else { entry(i, j) }))
 }
 
@@ -134,7 +134,7 @@ test "a repair carries on when nothing is pushing back" {
   })
 }
 
-fn spread(long: Int, short: Int) -> Exposure {
+pub fn spread(long: Int, short: Int) -> Exposure {
   Exposure { name: "spread", amounts: [("s{long}", 1e6), ("s{short}", -1e6)] }
 }
 
