@@ -1,7 +1,8 @@
 // A refusal has to name what's in the way, since that's what the caller will change.
 
 import corrpack { Exposure, Table, Tolerance, encode }
-import ./room { names_for, spread, table_of }
+import random
+import ./room { curves, names_for, spread, table_of }
 
 test "a correlation that can't be kept isn't blamed on an exposure" {
   opposed = Table.new(names_for(3), table_of(3, (_, _) => -1.0))
@@ -19,4 +20,38 @@ test "a peg's hedge that has no floor isn't blamed on anything else" {
   peg = Exposure { ..spread(0, 1), name: "peg" }
   exposures: List<Exposure> = each([peg], [spread(2, 3), peg], [peg, spread(2, 3)])
   expect encode(source, exposures, tolerance) fails :risk_missed("peg")
+}
+
+type Series = Int where 2 <= it <= 10
+
+// The first three series hold the one obstacle. The others are impossible too, but they and their
+// spreads have room enough.
+test "a refusal names the one obstacle, wherever it is among the rest" (others: Series, seed: u16) {
+  var rng = random.new(seed)
+  (valid, followers) = curves(others, edit rng)
+  noise = List.filled_by(others, _ => rng.normal())
+
+  // The first two disagree about the third by twice the gap. A gap of 0.2 can be mended, but only
+  // by lowering their own correlation to where their spread can't follow. A gap of 1 can't.
+  gap = each(0.2, 1.0)
+  first_three = [[1.0, 0.999, gap], [0.999, 1.0, -gap], [gap, -gap, 1.0]]
+  rows = table_of(3 + others, (i, j) => {
+    (low, high) = (min(i, j) - 3, max(i, j) - 3)
+    if high < 0 { return first_three[i][j] }
+    if low < 0 { return 0.0 }
+    move = if high == low + 1 { 0.0 } else { 0.1.copysign(noise[low] * noise[high]) }
+    (valid[low][high] + move).clamp(-1.0, 1.0)
+  })
+
+  source = Table.new(names_for(rows.size), rows)
+  tolerance = Tolerance { risk: 0.01, correlation: 0.12, risk_floor: 1e3 }
+  var exposures = followers.map(row => spread(3 + row, 2 + row))
+  exposures.push(Exposure { ..spread(0, 1), name: "obstacle" })
+  rng.shuffle(edit exposures)
+  if gap == 1.0 {
+    expect encode(source, exposures, tolerance) fails :correlation_missed(_, _)
+  } else {
+    expect encode(source, exposures, tolerance) fails :risk_missed("obstacle")
+    expect encode(source, exposures.filter(held => held.name != "obstacle"), tolerance) succeeds
+  }
 }

@@ -153,7 +153,7 @@ test "a close hedge is kept when the repaired vectors are rounded" {
 }
 
 // Returns a valid table of forward curves, and the rows that closely follow the one before.
-fn curves(size: Size, edit rng: random.Rng) -> (List<List<F64>>, List<Int>) {
+pub fn curves(size: Size, edit rng: random.Rng) -> (List<List<F64>>, List<Int>) {
   rank = rng.between(2, size + 2)
   closeness = 0.1.pow(1.0 + 2.0 * rng.float())
   var vectors = List<List<F64>>(), followers = List<Int>()
