@@ -29,7 +29,7 @@ On the next day, pass `encoded.restored` as the last argument of `encode`, and l
 | Call | What it does |
 |-|-|
 | `Table.new(names, rows)` | Takes an original table. It may be an impossible one. |
-| `encode(table, exposures, tolerance, yesterday)` | Returns `bytes` and the `restored` table, or fails with a `Problem`, which names an exposure or a pair that it couldn't keep within tolerance. `yesterday` is optional. |
+| `encode(table, exposures, tolerance, yesterday)` | Returns `bytes` and the `restored` table, or fails with a `Problem`. `yesterday` is optional. |
 | `decode(bytes, yesterday)` | Returns a `PackedTable`, or fails with a `DecodeError`. |
 | `needs_yesterday(bytes)` | Says whether the bytes build on an earlier table. |
 | `verify(restored, table, exposures, tolerance)` | Fails unless `restored` is within tolerance. Use it to try other exposures. |
@@ -43,6 +43,10 @@ On the next day, pass `encoded.restored` as the last argument of `encode`, and l
 - `risk_floor` is an amount by which any risk may move, and is 0 unless you set it. A nearly perfect hedge needs it, because a restored correlation is only good to about 1e-7. A thousandth of the hedge's largest amount is usually enough.
 
 An impossible original can't come back closer than the nearest valid table. **If some valid table is within 90% of each tolerance, expect `encode` to succeed.** Three series with every correlation -1 are 0.5 from a valid table, so they need a `correlation` of 0.56. With less room than that, it may fail though an answer exists. It may also fail near the format's precision: for a `correlation` under 1e-5, or a risk that may move by less than 1e-5 of its exposure's largest amount. A nearly perfect hedge, whose risk is under a hundredth of that amount, has to be free to move by a thousandth of it, and may need more if it holds hundreds of series.
+
+When it can't meet the tolerance, the `Problem` says what's in the way:
+- `:correlation_missed` means that `correlation` couldn't be met even with no exposures. The pair is just one of those that missed.
+- `:risk_missed` names an exposure that couldn't be kept along with the correlations and the exposures that are less closely hedged. Those could be kept without it. There may be more such exposures.
 
 ## Size and speed
 These are from bench/main.stet, on one core, for a made-up market with a 250-day window and 60 sample exposures. Real tables will differ.
@@ -79,6 +83,6 @@ An impossible table with a tight tolerance is slower and larger, as it may need 
 
 **Only tested:**
 - That both kinds of `risk` are the exposure's standard deviation, which is compared with plain sums over written-out tables, and that `verify` refuses nothing that's within tolerance.
-- That encoding succeeds, ends, doesn't panic, makes small tables and reuses yesterday's vectors. The rule of 90% is tested on generated tables of 3 to 10 series with up to 12 exposures, including close hedges, and tables that no valid one is any nearer to.
+- That encoding succeeds, ends, doesn't panic, makes small tables, reuses yesterday's vectors and names what's in the way. The rule of 90% is tested on generated tables of 3 to 10 series with up to 12 exposures, including close hedges, and tables that no valid one is any nearer to.
 - That old bytes can still be read. tests/version_1/ holds tables in version 1 of the format, which have to decode to the same names and entries, bit for bit.
 - That damaged bytes and the wrong yesterday are refused. That rests on a CRC-32 and a 64-bit fingerprint, which catch accidents and not forgery.

@@ -41,12 +41,63 @@ pub fn encode(
     tolerance.keeps_correlations(result.restored, source, limits)
   }
 
+  encoded = best_effort(source, exposures, limits, yesterday)
+  verify(encoded.restored, source, exposures, limits) catch problem {
+    if exposures.is_empty() or problem == :risk_overflows { fail problem }
+    fail obstacle(source, exposures, limits, yesterday)
+  }
+
+  encoded
+}
+
+// Returns the best packing that's found, which may still be out of tolerance.
+fn best_effort(
+  source: Table,
+  exposures: [Exposure],
+  limits: Tolerance,
+  yesterday: PackedTable,
+) -> Encoded fails Problem {
+  claim if succeeds { identical(decode(result.bytes, yesterday), result.restored) }
+
   bytes = encoder.pack(Goal.new(source, exposures, limits), yesterday)
 
   // What's verified is what a reader of the bytes will get.
   restored = decode(bytes, yesterday) catch _ { panic("what was just written can be read") }
-  verify(restored, source, exposures, limits)
   Encoded { bytes, restored }
+}
+
+// A packing that fails usually misses many limits that could have been kept, so the first of those
+// says little. This tries the correlations alone, and then finds by halving which exposure is the
+// first that can't be added to them.
+fn obstacle(
+  source: Table,
+  exposures: [Exposure],
+  limits: Tolerance,
+  yesterday: PackedTable,
+) -> Problem fails Problem {
+  require not exposures.is_empty()
+
+  bare = best_effort(source, [], limits, yesterday)
+  verify(bare.restored, source, [], limits) catch missed { return missed }
+
+  // The closest hedges go last. They're the likeliest obstacles, and the slowest to be refused.
+  aims = Goal.new(source, exposures, limits).aims
+  order = List.filled_by(exposures.size, at => at).sorted_by(at => -aims[at].risk)
+  sorted = order.map(at => exposures[at])
+
+  var kept: Size = 0, refused = sorted.size
+  while refused - kept > 1 {
+    middle = (kept + refused) / 2
+    encoded = best_effort(source, sorted[..middle], limits, yesterday)
+    verify(encoded.restored, source, sorted[..middle], limits) catch _ {
+      refused = middle
+      continue
+    }
+
+    kept = middle
+  }
+
+  :risk_missed(sorted[kept].name)
 }
 
 // Restores a table. If the bytes build on an earlier table, `yesterday` has to be that one.
