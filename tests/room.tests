@@ -207,3 +207,10 @@ test "it's enough too when the samples are close hedges" (
   tolerance = Tolerance { risk: risk / share, correlation: distance / share, risk_floor }
   expect_success(rows, exposures, tolerance)
 }
+
+// It needs a `correlation` of about 0.139, so this asks more than the rule of 90% does. It fails if
+// settling stretches vectors that it should turn, or doesn't get its last try.
+test "a repair can use nearly all of each tolerance" {
+  rows: List<List<F64>> = [[1.0, 0.99, -0.3], [0.99, 1.0, -0.7], [-0.3, -0.7, 1.0]]
+  expect_success(rows, [spread(0, 1)], Tolerance { risk: 0.001, correlation: 0.14 })
+}
