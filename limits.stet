@@ -2,6 +2,7 @@
 //
 // Each limit is linear in the entries, so this is a convex set with flat sides.
 
+import math
 import ./exposure { Term }
 import ./goal { Aim, Goal }
 import ./original { Table }
@@ -25,6 +26,7 @@ pub type Limits {
 // One exposure's limits, on the part of its variance that comes from pairs of different series.
 type Band {
   terms: [Term],
+  most_risk: F64,
   low: F64,
   high: F64,
   slope_squared: F64,  // How much that part falls for a pull of 1.
@@ -60,7 +62,13 @@ fn Band.new(aim: Aim, share: F64) -> Band? {
   if slope_squared < F64.epsilon() * F64.epsilon() { return none }
   low = max(aim.risk - share * aim.allowance, 0.0)
   high = aim.risk + share * aim.allowance
-  Band { terms: aim.terms, low: low * low - diagonal, high: high * high - diagonal, slope_squared }
+  Band {
+    terms: aim.terms,
+    most_risk: high,
+    low: low * low - diagonal,
+    high: high * high - diagonal,
+    slope_squared,
+  }
 }
 
 // Returns roughly the nearest table to the target that's within the limits (Hildreth's method).
@@ -102,6 +110,47 @@ pub fn Limits.ceiling(self, multipliers: Matrix) -> F64 {
     for j, entry in @original.row(i) {
       left = row[j] - @pulled[i][j]
       total += if i == j { left } else { left * entry + left.abs() * @entry_allowance }
+    }
+  }
+
+  total
+}
+
+// Whether some exposure has to move with other series by more than its risk allows, as when two
+// pegged series disagree about the rest. No valid table is within the limits then, since a
+// covariance is at most the product of the two risks.
+pub fn Limits.have_torn_hedge(self) -> Bool {
+  @bands.any(band => {
+    // Holding this much of each series gives a covariance of at least the sum of their squares.
+    amounts = List.filled_by(@original.size(), row => @least_covariance(row, band.terms))
+    covariance = math.dot(amounts, amounts)
+    covariance * covariance > band.most_risk * band.most_risk * @most_variance(amounts)
+  })
+}
+
+// The covariance of one series with the terms that's nearest to 0, within the limits on entries.
+fn Limits.least_covariance(self, row: Size, terms: [Term]) -> F64 {
+  entries = @original.row(row)
+  var covariance = 0.0, slack = 0.0
+  for term in terms {
+    if term.row == row {
+      covariance += term.weight
+    } else {
+      covariance += term.weight * entries[term.row]
+      slack += term.weight.abs() * @entry_allowance
+    }
+  }
+
+  covariance - covariance.clamp(-slack, slack)
+}
+
+// The most variance that these amounts can have, within the limits on entries.
+fn Limits.most_variance(self, amounts: [F64]) -> F64 {
+  var total = 0.0
+  for i, amount in amounts {
+    for j, entry in @original.row(i) {
+      product = amount * amounts[j]
+      total += if i == j { product } else { product * entry + product.abs() * @entry_allowance }
     }
   }
 

@@ -35,6 +35,9 @@ pub fn repair(goal: Goal, max_rounds: Size) -> Directions? {
   var limits = try Limits.new(goal, aimed_share)
   var valid = List.filled_by(size, row => copy goal.original.row(row))
   var push = zeros(size), eigen = Eigen.new(size)
+
+  // It would take hundreds of rounds to find this out from the push.
+  is_torn = limits.have_torn_hedge()
   for round in 1..=max_rounds {
     target = minus(limits.nearest(plus(valid, push)), push)
     eigen.align(target)
@@ -45,7 +48,7 @@ pub fn repair(goal: Goal, max_rounds: Size) -> Directions? {
     // The push has no negative values, so its product with any valid table is at least 0. If that
     // of every table within the limits is less, then none of them is valid.
     is_pushing = push.any(row => row.any(entry => entry > faintest_push))
-    is_hopeless = is_pushing and limits.ceiling(push) < 0.0
+    is_hopeless = is_torn or (is_pushing and limits.ceiling(push) < 0.0)
 
     // Each try comes twice as late and waits twice as long, so settling costs about what rounds do.
     // It may use all of each allowance, so it gets a last try even when the aimed share is

@@ -18,45 +18,31 @@ test "it sees for itself that a request is hopeless" {
     is none
 }
 
-// The pegged series' rows differ by 0.01, which the entries can't quite make up.
-test "it sees at once that a peg's two rows can't agree" {
-  size = 200
-  names = List.filled_by(size, row => "s{row}")
-  rows = List.filled_by(size, i => List.filled_by(size, j => {
-    (low, high) = (min(i, j), max(i, j))
-    if i == j or high == 1 {
-      1.0
-    } else if low == 1 and high % 2 == 0 {
-      0.31
-    } else if low == 1 {
-      0.29
-    } else {
-      0.3
-    }
-  }))
-
-  peg = Exposure { name: "peg", amounts: [("s0", 1e6), ("s1", -1e6)] }
-  tolerance = Tolerance { risk: 0.01, correlation: 0.0049, risk_floor: 1e3 }
-  expect repair(Goal.new(Table.new(names, rows), [peg], tolerance), 1 << 50) is none
-}
-
-// Two series that move as one can't differ about a third by more than their hedge's risk.
-test "it soon sees that any close hedge's rows can't agree" {
+// Repairs a table whose first two series are hedged, and differ about each other series by the gap.
+// They can't differ by more than their hedge's risk, and the entries can't quite make up the rest.
+fn repair_torn(size: Size, hedged: F64, gap: F64) -> Directions? {
   var rng = random.new(1)
-  size = 150
-  gap = each(0.01, 0.05)
-  sign = each(1.0, -1.0)
-  closeness = each(1.0, 1.0 - 5e-7)
+  sign = hedged.sign()
   names = List.filled_by(size, row => "s{row}")
   apart = List.filled_by(size, _ => gap.copysign(rng.normal()))
   rows = List.filled_by(size, i => List.filled_by(size, j => {
     (low, high) = (min(i, j), max(i, j))
     if i == j { return 1.0 }
-    if high == 1 { return sign * closeness }
+    if high == 1 { return hedged }
     if low == 1 { sign * (0.3 + apart[high]) } else { 0.3 }
   }))
 
   hedge = Exposure { name: "hedge", amounts: [("s0", 1e6), ("s1", -sign * 1e6)] }
   tolerance = Tolerance { risk: 0.01, correlation: 0.49 * gap, risk_floor: 1e3 }
-  expect repair(Goal.new(Table.new(names, rows), [hedge], tolerance), 1 << 50) is none
+  repair(Goal.new(Table.new(names, rows), [hedge], tolerance), 1 << 50)
+}
+
+// These run out of steps if it takes hundreds of rounds.
+test "it sees at once that a peg's two rows can't agree" {
+  expect repair_torn(200, 1.0, 0.01) is none
+}
+
+test "it soon sees that any close hedge's rows can't agree" {
+  hedged = each(1.0, -1.0) * each(1.0, 1.0 - 5e-7)
+  expect repair_torn(150, hedged, each(0.01, 0.05)) is none
 }
