@@ -85,16 +85,19 @@ fn obstacle(
   order = List.filled_by(exposures.size, at => at).sorted_by(at => -aims[at].risk)
   sorted = order.map(at => exposures[at])
 
-  var kept: Size = 0, refused = sorted.size
+  // Each try is a whole search, so the first one tests whether the last exposure is the only
+  // trouble.
+  var kept = 0, refused = sorted.size, count = sorted.size - 1
   while refused - kept > 1 {
-    middle = (kept + refused) / 2
-    encoded = best_effort(source, sorted[..middle], limits, yesterday)
-    verify(encoded.restored, source, sorted[..middle], limits) catch _ {
-      refused = middle
-      continue
+    encoded = best_effort(source, sorted[..count], limits, yesterday)
+    {
+      verify(encoded.restored, source, sorted[..count], limits)
+      kept = count
+    } catch _ {
+      refused = count
     }
 
-    kept = middle
+    count = (kept + refused) / 2
   }
 
   :risk_missed(sorted[kept].name)
