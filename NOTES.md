@@ -4,6 +4,8 @@
 - **What is "risk"?** It's taken to be a standard deviation, the square root of the variance. An exposure's amounts already include each series' volatility, since a correlation table has none.
 - **How close must the entries be?** SPEC.md only bounds the sample exposures' risks, which would leave the rest of the table free to be anything. So the caller also gives a bound on each correlation, and can turn it off.
 - **When may encoding fail?** SPEC.md lets it report failure, and doesn't say when. It's taken to have to succeed whenever some valid table is within 90% of each tolerance, with the exceptions that README.md gives.
+- **Must a perfect hedge be kept without a floor?** Its risk is 0, so a share of it leaves no room. In a valid table it's usually kept. In an impossible one it's often refused, even where an answer exists, and the caller has to set `risk_floor`. The alternative is a floor by default, which would loosen every tolerance without being asked.
+- **May the bytes come from someone who isn't trusted?** It's taken that they don't. Forged bytes still give a valid table, but it can be any table, and 27 KB of them can take 400 MB to decode. The alternative is a signature, and a limit that the caller gives to `decode`.
 
 ## Rules that must always hold
 1. A restored table is exactly symmetric, and has exactly 1 on its diagonal.

@@ -62,7 +62,7 @@ These are from bench/main.stet, on one core, for a made-up market with a 250-day
 
 For the last row, decoding takes 5 ms, and one risk over every series takes 20 µs. The format is described at the top of archive.stet.
 
-An impossible table with a tight tolerance is slower and larger, as it may need a factor for most series. With 1,000 series, encoding or refusing one took 15 to 40 s. A nearly perfect hedge in such a table can take far longer: the search gives up after 512 rounds, of about 1.5 s each at that size.
+An impossible table with a tight tolerance is slower and larger, as it may need a factor for most series. Encoding or refusing one took up to 8 s with 200 series, and up to 5 minutes with 1,000. A refusal takes several searches, to find what's in the way. Close hedges with almost no room can take ten times as long, since a search may then use all of its rounds.
 
 ## How sure it is
 **Proved,** for every packed table:
@@ -85,4 +85,4 @@ An impossible table with a tight tolerance is slower and larger, as it may need 
 - That both kinds of `risk` are the exposure's standard deviation, which is compared with plain sums over written-out tables, and that `verify` refuses nothing that's within tolerance.
 - That encoding succeeds, ends, doesn't panic, makes small tables, reuses yesterday's vectors and names what's in the way. The rule of 90% is tested on generated tables of 3 to 10 series with up to 12 exposures, including close hedges, and tables that no valid one is any nearer to.
 - That old bytes can still be read. tests/version_1/ holds tables in version 1 of the format, which have to decode to the same names and entries, bit for bit.
-- That damaged bytes and the wrong yesterday are refused. That rests on a CRC-32 and a 64-bit fingerprint, which catch accidents and not forgery.
+- That damaged bytes and the wrong yesterday are refused. That rests on a CRC-32 and a 64-bit fingerprint, which catch accidents and not forgery. Forged bytes can also make `decode` use about 15,000 times their size in memory.
