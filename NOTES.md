@@ -1,11 +1,7 @@
 # Notes
 
 ## Open questions
-- **What is "risk"?** It's taken to be a standard deviation, the square root of the variance. An exposure's amounts already include each series' volatility, since a correlation table has none.
-- **How close must the entries be?** SPEC.md only bounds the sample exposures' risks, which would leave the rest of the table free to be anything. So the caller also gives a bound on each correlation, and can turn it off.
-- **When may encoding fail?** SPEC.md lets it report failure, and doesn't say when. It's taken to have to succeed whenever some valid table is within 90% of each tolerance, with the exceptions that README.md gives.
-- **Must a perfect hedge be kept without a floor?** Its risk is 0, so a share of it leaves no room. In a valid table it's usually kept. In an impossible one it's often refused, even where an answer exists, and the caller has to set `risk_floor`. The alternative is a floor by default, which would loosen every tolerance without being asked.
-- **May the bytes come from someone who isn't trusted?** It's taken that they don't. Forged bytes still give a valid table, but it can be any table, and 27 KB of them can take 400 MB to decode. The alternative is a signature, and a limit that the caller gives to `decode`.
+- **What if the high end of a range is too large for a float, though the risk isn't?** It's taken to be infinity, which is still true, so that a range is refused just when a risk is. The alternative is `:risk_overflows`.
 
 ## Rules that must always hold
 1. A restored table is exactly symmetric, and has exactly 1 on its diagonal.
@@ -15,10 +11,19 @@
 5. Damaged bytes, or the wrong table for yesterday, are refused. They don't crash my program or give me another table.
 6. Reusing yesterday's vectors never lets errors build up: each day is held to that day's table.
 7. Bytes that an earlier version of the package wrote can still be read, and give the same table.
+8. If a restored table has a guarantee, every exposure meets it, and its original risk lies in the range given.
+9. Damaged bytes never give me another guarantee.
 
 ## Other rules
+- A risk is a standard deviation. An exposure's amounts already include each series' volatility, since a correlation table has none.
+- The bytes are trusted. Forged ones still give a valid table, but it can be any table, with any guarantee.
+- There's no floor unless the caller sets one. So in an impossible table, a sample that's a perfect hedge is often refused without `risk_floor`.
+- Encoding has to succeed whenever some valid table is within 90% of the limits on samples and correlations, down to a `correlation` of 1e-6, with the exceptions that README.md gives.
+- A valid table that encodes without a guarantee has to encode with one whose share and floor are both at least 0.001. An impossible table may be refused a guarantee, but not merely for being impossible.
+- Each day has just the guarantee that was asked for that day, held to that day's original. Days with different guarantees, or none, can build on each other.
+- `verify` checks the guarantee in the tolerance that it's given, whichever one the restored table stores.
 - An original table may be off by 1e-6 on its diagonal, past ±1 or between its two halves. It's then held to the mean of the halves. Anything further off is refused.
-- If the original table gives a sample exposure a negative variance, encoding fails, as there's no risk to keep. A variance that errors of 1e-6 in the entries could explain counts as 0.
+- If the original table gives a sample exposure a negative variance, encoding fails, as there's no risk to keep. A variance that errors of 1e-6 in the entries could explain counts as 0. For a guarantee, any negative variance counts as a risk of 0.
 - A risk may move by the larger of its share and the floor, and not by their sum.
 - Names are compared byte for byte, so "Brent" and "brent" are two series. A renamed series is a new one.
 - Two amounts for one series in an exposure are added. A series that the table lacks is refused, and not skipped.
