@@ -1,8 +1,9 @@
 // The bytes of one day's table:
 //
-//   3 bytes   "CT" and the format's version, which is 1
+//   3 bytes   "CT" and the format's version, which is 2 if the table has a guarantee, or else 1
 //   1 byte    1 if the table builds on yesterday's, or else 0
-//   8 bytes   only if it does: the start of a SHA-256 of yesterday's names and vectors
+//   16 bytes  only in version 2: the guarantee's share and floor, as F64s, lowest byte first
+//   8 bytes   only if it builds on one: the start of a SHA-256 of yesterday's names and vectors
 //   …         range-coded: the number of series, the number of factors, and then each series
 //   4 bytes   the CRC-32 of all the rest, lowest byte first
 //
@@ -12,18 +13,20 @@
 // empty. Otherwise its level follows, less the last one written, and a code for each factor.
 //
 // How Model and the range coder learn their odds is part of the format, so tuning either one needs
-// a new version. tests/version_1.tests holds bytes that have to stay readable.
+// a new version. The tests in tests/version_*.tests hold bytes that have to stay readable.
 
 must not panic
 
 import crc
 import sha256
+import ./guarantee { Guarantee, ValidGuarantee }
 import ./names { Names }
 import ./packed { Loading, PackedTable, Vector, unit }
 import ./range_coder { Number, NumberOdds, Odds, Reader, Unreadable, Writer }
 
 const signature = "CT"
-const version = 1
+const plain_version = 1
+const guaranteed_version = 2
 const fingerprint_size = 8
 
 // A step at this level is as long as the longest vector.
@@ -86,41 +89,79 @@ pub fn write(names: [Text], changes: [Change], yesterday: PackedTable) -> List<u
 
   builds_on_yesterday = names.any(name => yesterday.row_of(name) is not none)
   var bytes = copy signature.bytes
-  bytes.extend([version, u8(Int(builds_on_yesterday))])
+  bytes.extend([plain_version, u8(Int(builds_on_yesterday))])
   if builds_on_yesterday { bytes.extend(fingerprint(yesterday)[..fingerprint_size]) }
   bytes.append(writer.finish())
   bytes.put_le32(crc.crc32(0, bytes))
   bytes
 }
 
+// Adds a guarantee to bytes that `write` returned.
+pub fn with_guarantee(plain: [u8], guarantee: Guarantee) -> List<u8> {
+  require plain.size >= 8
+
+  var bytes = copy signature.bytes
+  bytes.extend([guaranteed_version, plain[3]])
+  bytes.put_le64(guarantee.share.bits())
+  bytes.put_le64(guarantee.floor.bits())
+  bytes.extend(plain[4..plain.size - 4])
+  bytes.put_le32(crc.crc32(0, bytes))
+  bytes
+}
+
 pub fn read(bytes: [u8], yesterday: PackedTable) -> PackedTable fails DecodeError {
-  (expected, body) = open(bytes)
-  if expected.is_empty() { return read_body(body, PackedTable.empty()) }
-  if expected != fingerprint(yesterday)[..fingerprint_size] { fail DecodeError.wrong_yesterday }
-  read_body(body, yesterday)
+  parts = open(bytes)
+  if parts.fingerprint.is_empty() { return read_body(parts, PackedTable.empty()) }
+  if parts.fingerprint != fingerprint(yesterday)[..fingerprint_size] {
+    fail DecodeError.wrong_yesterday
+  }
+
+  read_body(parts, yesterday)
 }
 
 // Whether the bytes can only be decoded with the table that they were encoded against.
-pub fn needs_yesterday(bytes: [u8]) -> Bool fails DecodeError { not open(bytes).0.is_empty() }
+pub fn needs_yesterday(bytes: [u8]) -> Bool fails DecodeError {
+  not open(bytes).fingerprint.is_empty()
+}
 
-// Checks the header and the checksum. Returns yesterday's fingerprint, which is empty if the table
-// stands alone, and the range-coded part.
-fn open(bytes: [u8]) -> ([u8], [u8]) fails DecodeError {
+type Parts {
+  guarantee: ValidGuarantee?,
+  fingerprint: [u8],  // Yesterday's, which is empty if the table stands alone.
+  body: [u8],         // The range-coded part.
+}
+
+// Checks the header and the checksum.
+fn open(bytes: [u8]) -> Parts fails DecodeError {
   if not bytes.starts_with(signature) { fail DecodeError.not_a_table }
   if bytes.size < 8 { fail DecodeError.damaged }
-  if bytes[2] != version { fail DecodeError.unknown_version(bytes[2]) }
+  version = bytes[2]
+  if version != plain_version and version != guaranteed_version {
+    fail DecodeError.unknown_version(version)
+  }
 
   end = bytes.size - 4
   if bytes.load_le32(end) != crc.crc32(0, bytes[..end]) or bytes[3] > 1 { fail DecodeError.damaged }
-  start = 4 + Int(bytes[3]) * fingerprint_size
+  fingerprint_start = if version == guaranteed_version { 20 } else { 4 }
+  start = fingerprint_start + Int(bytes[3]) * fingerprint_size
   if start > end { fail DecodeError.damaged }
-  (bytes[4..start], bytes[start..end])
+
+  var guarantee: ValidGuarantee? = none
+  if version == guaranteed_version {
+    stored = Guarantee {
+      share: F64.from_bits(bytes.load_le64(4)),
+      floor: F64.from_bits(bytes.load_le64(12)),
+    }
+
+    guarantee = ValidGuarantee.of(stored) else fail DecodeError.damaged
+  }
+
+  Parts { guarantee, fingerprint: bytes[fingerprint_start..start], body: bytes[start..end] }
 }
 
 // Nothing is reserved for the counts that the input gives, so memory only grows as bytes are read.
-fn read_body(body: [u8], yesterday: PackedTable) -> PackedTable fails DecodeError {
+fn read_body(parts: Parts, yesterday: PackedTable) -> PackedTable fails DecodeError {
   {
-    var reader = Reader.new(body), model = Model {}
+    var reader = Reader.new(parts.body), model = Model {}
     var names = Names.empty(), vectors = List<Vector>()
     count = reader.number(edit model.sizes)
     factors = reader.number(edit model.sizes)
@@ -133,7 +174,7 @@ fn read_body(body: [u8], yesterday: PackedTable) -> PackedTable fails DecodeErro
     }
 
     if not reader.is_at_end() { fail Unreadable {} }
-    PackedTable.of(names, vectors)
+    PackedTable.of(names, vectors, parts.guarantee)
   } catch Unreadable(_) {
     fail DecodeError.damaged
   }

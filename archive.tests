@@ -1,4 +1,5 @@
 const quarter = 24  // The level at which a step is 0.25.
+const everyday = Guarantee { share: 0.05, floor: 0.001 }
 
 fn quarters(codes: [Code]) -> Change { Change { level: quarter, codes } }
 
@@ -64,7 +65,7 @@ test "reading gives the vectors that the changes make" (rows: List<(Text, Level,
 }
 
 test "a flipped bit, a missing end or an extra byte is refused" {
-  bytes = tuesday_bytes()
+  bytes = each(tuesday_bytes(), with_guarantee(tuesday_bytes(), everyday))
   yesterday = monday()
   for bit in 0..8 * bytes.size {
     var flipped = copy bytes
@@ -75,7 +76,7 @@ test "a flipped bit, a missing end or an extra byte is refused" {
   for size in 2..bytes.size { expect read(bytes[..size], yesterday) fails :damaged }
   expect read(bytes + [0], yesterday) fails :damaged
   expect read("name,brent", yesterday) fails :not_a_table
-  expect read(with_checksum(['C', 'T', 2, 0]), yesterday) fails :unknown_version(2)
+  expect read(with_checksum(['C', 'T', 3, 0]), yesterday) fails :unknown_version(3)
 }
 
 test "bytes with a good checksum still can't hold a long vector or a repeated name" {
@@ -139,4 +140,34 @@ test "a huge count with nothing behind it is refused" {
   model.write_change(edit writer, quarters([1]), 1)
   bytes = with_checksum(concat([['C', 'T', 1, 0], writer.finish()]))
   expect read(bytes, PackedTable.empty()) fails :damaged
+}
+
+test "a guarantee comes back bit for bit, beside the same table, unless it's no guarantee at all" (
+  share: F64,
+  floor: F64,
+) {
+  guarantee = Guarantee { share: each(share, 0.05), floor: each(floor, 0.001) }
+  plain = each(monday_bytes(), tuesday_bytes())
+  bytes = with_guarantee(plain, guarantee)
+  if not (0.0 < guarantee.share < 1.0 and 0.0 <= guarantee.floor < F64.infinity()) {
+    expect read(bytes, monday()) fails :damaged
+    return
+  }
+
+  restored = read(bytes, monday())
+  found = restored.guarantee() else panic("it was stored")
+  expect found.share.bits() == guarantee.share.bits()
+    and found.floor.bits() == guarantee.floor.bits()
+  expect restored.rows() == read(plain, monday()).rows()
+  expect needs_yesterday(bytes) == needs_yesterday(plain)
+}
+
+test "a day doesn't inherit yesterday's guarantee" {
+  guaranteed = read(with_guarantee(monday_bytes(), everyday), PackedTable.empty())
+  expect read(tuesday_bytes(), guaranteed).guarantee() is none
+}
+
+test "a good checksum doesn't excuse a guarantee that's cut short" {
+  bytes = with_guarantee(tuesday_bytes(), everyday)
+  expect read(with_checksum(bytes[..each(4..28)]), monday()) fails :damaged
 }

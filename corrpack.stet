@@ -7,6 +7,7 @@ import ./archive
 import ./encoder
 import ./exposure
 import ./goal { Goal }
+import ./guarantee
 import ./original
 import ./packed
 import ./problem
@@ -14,6 +15,7 @@ import ./tolerance
 
 pub type DecodeError = archive.DecodeError
 pub type Exposure = exposure.Exposure
+pub type Guarantee = guarantee.Guarantee
 pub type PackedTable = packed.PackedTable
 pub type Problem = problem.Problem
 pub type Table = original.Table

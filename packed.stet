@@ -8,6 +8,7 @@
 part packed_proofs
 
 import ./exposure { Exposure, Weights }
+import ./guarantee { Guarantee, ValidGuarantee }
 import ./names { Names }
 import ./problem { Problem }
 
@@ -83,13 +84,20 @@ pub fn factor_count(vectors: [Vector]) -> Size {
   count
 }
 
-pub type PackedTable { internal readonly series: Names, internal readonly vectors: List<Vector> }
-  where vectors.size == series.list.size
+pub type PackedTable {
+  internal readonly series: Names,
+  internal readonly vectors: List<Vector>,
+  guaranteed: ValidGuarantee? = none,
+} where vectors.size == series.list.size
 
-internal fn PackedTable.of(take series: Names, take vectors: List<Vector>) -> PackedTable {
+internal fn PackedTable.of(
+  take series: Names,
+  take vectors: List<Vector>,
+  guaranteed: ValidGuarantee? = none,
+) -> PackedTable {
   require vectors.size == series.list.size
 
-  PackedTable { series, vectors }
+  PackedTable { series, vectors, guaranteed }
 }
 
 // A table with no series, which stands for yesterday's on the first day of an archive.
@@ -100,6 +108,9 @@ pub fn PackedTable.names(self) -> [Text] { @series.list }
 pub fn PackedTable.size(self) -> Size { @vectors.size }
 
 pub fn PackedTable.row_of(self, name: Str) -> Size? { @series.row_of(name) }
+
+// The guarantee that the table was encoded with, if any.
+pub fn PackedTable.guarantee(self) -> Guarantee? { @guaranteed }
 
 // The number of shared factors, which is the length of the longest list of loadings.
 pub fn PackedTable.factor_count(self) -> Size { factor_count(@vectors) }

@@ -30,6 +30,7 @@ fn expect_chain(days: [Day]) {
     expect needs_yesterday(bytes) != day.stands_alone
     restored = decode(bytes, restored)
     expect digest(restored) == day.digest
+    expect restored.guarantee() is none
   }
 }
 
