@@ -18,6 +18,7 @@ pub type Exposure = exposure.Exposure
 pub type Guarantee = guarantee.Guarantee
 pub type PackedTable = packed.PackedTable
 pub type Problem = problem.Problem
+pub type RiskRange = guarantee.RiskRange
 pub type Table = original.Table
 pub type Tolerance = tolerance.Tolerance
 

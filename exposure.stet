@@ -1,5 +1,6 @@
 // Exposures, as callers write them and as the arithmetic uses them.
 
+import math
 import ./names { Names }
 import ./problem { Problem }
 
@@ -97,6 +98,11 @@ fn scale_for(largest: F64) -> Scale {
   // The power always passes this test, but the prover can't follow `frexp` or `ldexp`.
   power = 1.0.ldexp(largest.frexp().1 - 1)
   if 0.0 < power <= largest and largest / power <= 2.0 { power } else { largest }
+}
+
+// The square root of the sum of the squared terms.
+pub fn Weights.size(self) -> F64 {
+  math.sum_of(@terms, term => term.weight * term.weight).sqrt()
 }
 
 // Turns the variance of the terms into a risk in the caller's units.

@@ -8,7 +8,7 @@
 part packed_proofs
 
 import ./exposure { Exposure, Weights }
-import ./guarantee { Guarantee, ValidGuarantee }
+import ./guarantee { Guarantee, RiskRange, ValidGuarantee }
 import ./names { Names }
 import ./problem { Problem }
 
@@ -175,6 +175,20 @@ pub fn PackedTable.risk_by_row(self, amounts: [F64]) -> F64 fails Problem {
 
   weights = Weights.by_row(amounts, @series)
   weights.risk(@variance_of(weights))
+}
+
+// Returns the range in which the exposure's risk lay in the original table.
+pub fn PackedTable.risk_range(self, exposure: Exposure) -> RiskRange fails Problem {
+  guarantee = @guaranteed else fail :no_guarantee
+  weights = Weights.of(exposure, @series)
+  guarantee.range(weights, @variance_of(weights))
+}
+
+// The same, for one amount for each series, in the order of `names`.
+pub fn PackedTable.risk_range_by_row(self, amounts: [F64]) -> RiskRange fails Problem {
+  guarantee = @guaranteed else fail :no_guarantee
+  weights = Weights.by_row(amounts, @series)
+  guarantee.range(weights, @variance_of(weights))
 }
 
 internal simd fn PackedTable.variance_of(self, weights: Weights) -> F64 {

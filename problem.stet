@@ -13,6 +13,7 @@ pub type Problem =
   | names_differ
   | risk_missed(Text)
   | correlation_missed(Text, Text)
+  | no_guarantee
 
 Problem is Shown {
   fn text(self) -> Text {
@@ -29,6 +30,7 @@ Problem is Shown {
       :names_differ => "the two tables don't have the same names in the same order"
       :risk_missed(name) => "the risk of exposure {name} isn't within the tolerance"
       :correlation_missed(a, b) => "the correlation of {a} with {b} isn't within the tolerance"
+      :no_guarantee => "the table has no guarantee, so it can't say where an original risk lay"
     }
   }
 }
