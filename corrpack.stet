@@ -116,7 +116,8 @@ pub fn decode(bytes: [u8], yesterday: PackedTable = PackedTable.empty()) -> Pack
 // Whether the bytes build on an earlier table, which then has to be kept too.
 pub fn needs_yesterday(bytes: [u8]) -> Bool fails DecodeError { archive.needs_yesterday(bytes) }
 
-// Fails at the first risk or correlation of `restored` that's too far from the original's.
+// Fails at the first risk or correlation of `restored` that's too far from the original's, and then
+// if it can't show that every exposure meets the guarantee in `limits`.
 pub fn verify(restored: PackedTable, source: Table, exposures: [Exposure], limits: Tolerance)
     fails Problem {
   tolerance.verify(restored, source, exposures, limits)

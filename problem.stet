@@ -13,6 +13,7 @@ pub type Problem =
   | names_differ
   | risk_missed(Text)
   | correlation_missed(Text, Text)
+  | guarantee_missed
   | no_guarantee
 
 Problem is Shown {
@@ -26,10 +27,11 @@ Problem is Shown {
       :bad_amount(name) => "the amount of {name} isn't a finite number"
       :risk_overflows => "the risk is too large for a float"
       :negative_variance(name) => "the original table gives exposure {name} a negative variance"
-      :bad_tolerance => "a tolerance is negative or NaN"
+      :bad_tolerance => "a tolerance is negative or NaN, or a guarantee is out of range"
       :names_differ => "the two tables don't have the same names in the same order"
       :risk_missed(name) => "the risk of exposure {name} isn't within the tolerance"
       :correlation_missed(a, b) => "the correlation of {a} with {b} isn't within the tolerance"
+      :guarantee_missed => "the risk of every exposure can't be shown to be within the guarantee"
       :no_guarantee => "the table has no guarantee, so it can't say where an original risk lay"
     }
   }

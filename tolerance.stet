@@ -1,6 +1,8 @@
 // What it means for a packed table to be close enough to the original.
 
 import ./exposure { Exposure }
+import ./guarantee { Guarantee }
+import ./margins
 import ./original { Table }
 import ./packed { PackedTable }
 import ./problem { Problem }
@@ -9,17 +11,20 @@ pub data Tolerance {
   // How far an exposure's risk may move, as a share of the original risk. 0.01 is 1%.
   risk: F64,
 
-  // How far any one correlation may move. This is all that protects exposures that weren't among
-  // the samples. With 2.0, only the samples count.
+  // How far any one correlation may move. Without a guarantee, this is all that protects exposures
+  // that weren't among the samples. With 2.0, only the samples count.
   correlation: F64,
 
   // A risk may always move by this much, in the units of the amounts. A nearly perfect hedge needs
   // it, since a share of its risk is next to nothing.
   risk_floor: F64 = 0.0,
+
+  // A limit on the risk of every possible exposure, which is stored with the table.
+  guarantee: Guarantee? = none,
 }
 
 pub fn Tolerance.is_valid(self) -> Bool {
-  @risk >= 0.0 and @correlation >= 0.0 and @risk_floor >= 0.0
+  @risk >= 0.0 and @correlation >= 0.0 and @risk_floor >= 0.0 and (@guarantee?.is_valid() else true)
 }
 
 // How far a risk may move from this original one.
@@ -86,5 +91,10 @@ pub fn verify(restored: PackedTable, original: Table, exposures: [Exposure], tol
         fail :correlation_missed(names[j], names[i])
       }
     }
+  }
+
+  if tolerance.guarantee is some(guarantee)
+      and not margins.establish(restored, original, guarantee) {
+    fail :guarantee_missed
   }
 }
