@@ -8,6 +8,7 @@ import ./encoder
 import ./exposure
 import ./goal { Goal }
 import ./guarantee
+import ./margins
 import ./original
 import ./packed
 import ./problem
@@ -27,7 +28,8 @@ pub data Encoded { bytes: List<u8>, restored: PackedTable }
 
 // Packs a table so that each exposure's risk and each correlation is within the tolerance, or
 // fails. `yesterday` is the last table that was restored. Its vectors are matched by name and
-// reused where they can be, and then decoding needs it too.
+// reused where they can be, and then decoding needs it too. If the tolerance has a guarantee, every
+// possible exposure meets it, and it's stored with the table.
 pub fn encode(
   source: Table,
   exposures: [Exposure],
@@ -44,12 +46,25 @@ pub fn encode(
     tolerance.keeps_correlations(result.restored, source, limits)
   }
 
-  encoded = best_effort(source, exposures, limits, yesterday)
-  verify(encoded.restored, source, exposures, limits) catch problem {
+  if not limits.is_valid() { fail :bad_tolerance }
+
+  // The other limits go first, so that the guarantee is only blamed when it alone is in the way.
+  others = Tolerance { ..limits, guarantee: none }
+  plain = best_effort(source, exposures, others, yesterday)
+  verify(plain.restored, source, exposures, others) catch problem {
     if exposures.is_empty() or problem == :risk_overflows { fail problem }
-    fail obstacle(source, exposures, limits, yesterday)
+    fail obstacle(source, exposures, others, yesterday)
   }
 
+  asked = limits.guarantee else return plain
+  bytes = if margins.establish(plain.restored, source, asked) {
+    plain.bytes
+  } else {
+    encoder.pack_guaranteed(Goal.new(source, exposures, others), asked) else fail :guarantee_missed
+  }
+
+  encoded = read_back(archive.with_guarantee(bytes, asked), yesterday)
+  verify(encoded.restored, source, exposures, limits) catch _ { fail :guarantee_missed }
   encoded
 }
 
@@ -62,9 +77,11 @@ fn best_effort(
 ) -> Encoded fails Problem {
   claim if succeeds { identical(decode(result.bytes, yesterday), result.restored) }
 
-  bytes = encoder.pack(Goal.new(source, exposures, limits), yesterday)
+  read_back(encoder.pack(Goal.new(source, exposures, limits), yesterday), yesterday)
+}
 
-  // What's verified is what a reader of the bytes will get.
+// What's verified is what a reader of the bytes will get.
+fn read_back(take bytes: List<u8>, yesterday: PackedTable) -> Encoded {
   restored = decode(bytes, yesterday) catch _ { panic("what was just written can be read") }
   Encoded { bytes, restored }
 }

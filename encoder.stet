@@ -5,6 +5,8 @@ import ./cholesky
 import ./directions { Directions }
 import ./fitting
 import ./goal { Goal }
+import ./guarantee { Guarantee }
+import ./headroom { Headroom }
 import ./packed { PackedTable, Vector, factor_count }
 import ./repairing
 import ./rounding
@@ -67,6 +69,25 @@ fn from_repair(goal: Goal) -> Packing? {
   size = goal.original.size()
   repaired = try repairing.repair(goal, repairing.round_limit(size))
   Packing.new(goal, repaired, List.filled(size, Vector.zero()), PackedTable.empty())
+}
+
+// Returns bytes whose vectors meet both the goal and the guarantee, or none if it finds none. A
+// guarantee covers every hedge, so this starts from vectors that explain all of the table.
+pub fn pack_guaranteed(goal: Goal, guarantee: Guarantee) -> List<u8>? {
+  zeros = List.filled(goal.original.size(), Vector.zero())
+  guaranteed(goal, guarantee, cholesky.exact_vectors(goal.original), zeros, PackedTable.empty())
+}
+
+fn guaranteed(
+  goal: Goal,
+  guarantee: Guarantee,
+  targets: Directions,
+  bases: [Vector],
+  yesterday: PackedTable,
+) -> List<u8>? {
+  headroom = try Headroom.new(goal.original, guarantee, targets)
+  (changes, is_within_tolerance) = rounding.round(goal, targets, bases, headroom)
+  if is_within_tolerance { archive.write(goal.original.names(), changes, yesterday) } else { none }
 }
 
 type Packing { bytes: List<u8>, is_within_tolerance: Bool }

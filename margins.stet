@@ -21,7 +21,7 @@ const largest_share = 0.9
 // The weights of an exposure's two variances, and of its squared size.
 pub data Margin { original: F64, restored: F64, size: F64 }
 
-pub data Margins { rising: Margin, falling: Margin }
+pub data Margins { share: F64, rising: Margin, falling: Margin }
 
 pub fn Margins.new(original: Table, guarantee: Guarantee) -> Margins {
   // No exposure of size 1 has more variance than this (Gershgorin's theorem).
@@ -36,6 +36,7 @@ pub fn Margins.new(original: Table, guarantee: Guarantee) -> Margins {
   // A high floor lets even the largest risk move by more than the share.
   share = min(max(guarantee.share, floor / most_variance.sqrt()), largest_share)
   Margins {
+    share,
     rising: Margin { original: 1.0 + 2.0 * share, restored: -1.0, size: floor * floor },
     falling: Margin {
       original: -1.0,

@@ -1,17 +1,24 @@
 // Rounds the vectors that were fitted to a table, and gives each only the precision that it needs.
 //
-// Every vector starts as its base, which costs nothing to store. While a correlation or a risk is
-// out of tolerance, the vectors that are most to blame are rounded again with a finer step.
+// Every vector starts as its base, which costs nothing to store. While a correlation, a risk or the
+// guarantee is out of tolerance, the vectors that are most to blame are rounded again with a finer
+// step.
 
 import math
 import ./archive { Change, Code, Level }
 import ./directions { Directions, add_scaled, as_floats }
 import ./goal { Aim, Goal }
+import ./headroom { Headroom }
 import ./packed { Vector, factor_count, unit, unit_squared }
 
 // Returns changes that take the bases toward the targets, none of which may be longer than 1, and
-// whether they meet the goal.
-pub fn round(goal: Goal, targets: Directions, bases: [Vector]) -> (List<Change>, Bool) {
+// whether they meet the goal, and the guarantee if `headroom` is given.
+pub fn round(
+  goal: Goal,
+  targets: Directions,
+  bases: [Vector],
+  headroom: Headroom? = none,
+) -> (List<Change>, Bool) {
   var draft = Draft {
     changes: List.filled(bases.size, Change.empty()),
     rounded: Directions.of(bases, targets.factors),
@@ -26,6 +33,11 @@ pub fn round(goal: Goal, targets: Directions, bases: [Vector]) -> (List<Change>,
     draft.blame_entries(goal, targets, edit blame)
     if not blame.rows.has(true) {
       for aim in goal.aims { draft.blame_risk(aim, targets, edit blame) }
+    }
+
+    // This goes last, as it costs the cube of the number of series.
+    if headroom is some(room) and not blame.rows.has(true) {
+      draft.blame_guarantee(room, targets, edit blame)
     }
 
     if blame.is_stuck { is_stuck = true }
@@ -99,6 +111,25 @@ simd fn Draft.blame_risk(self, aim: Aim, targets: Directions, edit blame: Blame)
 
   if largest == 0.0 { blame.is_stuck = true }
   for (row, share) in shares {
+    if share > largest / 2.0 { blame.rows[row] = true }
+  }
+}
+
+// If the guarantee isn't established, blames the rows whose rounding uses the most of its room.
+fn Draft.blame_guarantee(self, headroom: Headroom, targets: Directions, edit blame: Blame) {
+  if headroom.admits(@rounded) { return }
+
+  shares = List.filled_by(@changes.size, row => {
+    if @can_refine(row) {
+      headroom.used_by(row, @rounded.vectors[row], targets.vectors[row])
+    } else {
+      0.0
+    }
+  })
+
+  largest = shares.max() else 0.0
+  if largest == 0.0 { blame.is_stuck = true }
+  for row, share in shares {
     if share > largest / 2.0 { blame.rows[row] = true }
   }
 }

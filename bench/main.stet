@@ -1,6 +1,6 @@
 // Measures sizes and times on made-up markets of several sizes.
 
-import corrpack { Tolerance }
+import corrpack { Guarantee, Tolerance }
 import ../samples/market { Market }
 
 const later_days = 10
@@ -37,6 +37,10 @@ fn measure(size: Size, tolerance: Tolerance) {
   }
 
   Console.print("{size} series, risk {tolerance.risk}, correlation {tolerance.correlation}")
+  if tolerance.guarantee is some(guarantee) {
+    Console.print("  guarantee  share {guarantee.share}, floor {guarantee.floor}")
+  }
+
   Console.print("  as floats  {8 * size * (size - 1) / 2} bytes, for half of the table")
   Console.print(
     "  first day  {first.bytes.size} bytes in {encoding}, {first.restored.factor_count()} factors"
@@ -50,5 +54,7 @@ fn main() {
   for size in [60, 200, 1_000] {
     measure(size, Tolerance { risk: 0.01, correlation: 0.1 })
     measure(size, Tolerance { risk: 0.001, correlation: 0.02 })
+    guarantee = Guarantee { share: 0.05, floor: 0.001 }
+    measure(size, Tolerance { risk: 0.01, correlation: 0.1, guarantee })
   }
 }

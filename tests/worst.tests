@@ -78,3 +78,11 @@ pub fn use_of(guarantee: Guarantee, restored: PackedTable, rows: [List<F64>]) ->
 
   most
 }
+
+pub fn expect_guarantee(guarantee: Guarantee, restored: PackedTable, rows: [List<F64>]) {
+  expect use_of(guarantee, restored, rows) <= 1.0
+  for exposure in suspects(restored.names(), rows, restored.rows(), guarantee.share) {
+    range = restored.risk_range(exposure)
+    expect range.low <= risk(restored.names(), rows, exposure) <= range.high
+  }
+}

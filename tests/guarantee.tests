@@ -1,0 +1,148 @@
+// Asking for a guarantee, and reading it back.
+
+import corrpack { Exposure, Guarantee, PackedTable, Table, Tolerance, decode, encode, verify }
+import ./plain
+import ./worst
+import ../samples/market { Market }
+
+pub const everyday = Guarantee { share: 0.05, floor: 0.001 }
+pub const unguaranteed = Tolerance { risk: 0.01, correlation: 0.1 }
+pub const guaranteed = Tolerance { risk: 0.01, correlation: 0.1, guarantee: everyday }
+
+fn pair_and_brent(a: Str, b: Str, between: F64, with_brent: F64) -> Table {
+  Table.new(
+    [a, b, "brent"],
+    [[1.0, between, with_brent], [between, 1.0, with_brent], [with_brent, with_brent, 1.0]],
+  )
+}
+
+pub fn ports(between: F64 = 0.99) -> Table {
+  pair_and_brent("rotterdam", "singapore", between, 0.9)
+}
+
+pub fn spread(long: Str = "rotterdam", short: Str = "singapore") -> Exposure {
+  Exposure { name: "spread", amounts: [(long, 1e6), (short, -1e6)] }
+}
+
+pub fn expect_ports_guaranteed(restored: PackedTable) {
+  expect restored.guarantee() == everyday
+  expect 134_350.0 <= restored.risk(spread()) <= 148_493.0
+  range = restored.risk_range(spread())
+  expect range.low <= 141_421.0 and 141_422.0 <= range.high
+}
+
+test "a spread that wasn't a sample is lost without a guarantee, and kept with one" {
+  expect encode(ports(), [], unguaranteed).restored.risk(spread()) == 0.0
+  expect_ports_guaranteed(decode(encode(ports(), [], guaranteed).bytes))
+}
+
+test "a range is worked out after the amounts for one series are added" {
+  (floor, low, high) = each((0.001, 952.38, 1_052.63), (0.2, 800.0, 1_200.0))
+  tolerance = Tolerance { ..guaranteed, guarantee: Guarantee { share: 0.05, floor } }
+  restored = decode(encode(ports(), [], tolerance).bytes)
+  range =
+    restored.risk_range(Exposure { name: "oil", amounts: [("brent", 300.0), ("brent", 700.0)] })
+  expect range.low.is_near(low, 0.005) and range.high.is_near(high, 0.005)
+  expect restored.risk_range_by_row([0.0, 0.0, 1_000.0]) == range
+
+  nothing = restored.risk_range(Exposure { name: "nothing", amounts: [] })
+  expect nothing.low == 0.0 and nothing.high == 0.0
+  expect restored.risk_range(spread("diesel", "brent")) fails :unknown_series("diesel")
+}
+
+test "a peg's hedge stays within the floor" {
+  source = pair_and_brent("euro", "krone", each(1.0, 0.9999999999999999), 0.3)
+  restored = decode(encode(source, [], guaranteed).bytes)
+  hedge = spread("euro", "krone")
+  expect restored.risk(hedge) < 1_415.0
+  range = restored.risk_range(hedge)
+  expect range.low == 0.0 and source.risk(hedge) <= range.high
+}
+
+test "verify covers the guarantee that it's asked about, and no other" {
+  restored = encode(ports(), [], guaranteed).restored
+  expect verify(restored, ports(), [], guaranteed) succeeds
+  expect verify(restored, ports(0.98), [], guaranteed) fails :guarantee_missed
+  expect verify(restored, ports(0.98), [], Tolerance { risk: 0.01, correlation: 0.2 }) succeeds
+}
+
+test "a guarantee is only blamed when nothing else is in the way" {
+  // No restored correlation is exactly 0.99.
+  too_fine = Guarantee { share: 1e-18, floor: 0.0 }
+  tolerance = Tolerance { ..guaranteed, guarantee: too_fine }
+  expect encode(ports(), [spread()], tolerance) fails :guarantee_missed
+
+  guarantee = each(too_fine, everyday)
+  expect encode(ports(), [spread()], Tolerance {
+    risk: 0.0,
+    correlation: 0.1,
+    guarantee,
+  }) fails :risk_missed("spread")
+
+  expect encode(ports(), [spread()], Tolerance {
+    risk: 0.01,
+    correlation: 0.0,
+    guarantee,
+  }) fails :correlation_missed(_, _)
+}
+
+test "guaranteed bytes are refused if any bit is flipped, or if they're cut short" {
+  bytes = encode(ports(), [], guaranteed).bytes
+  for bit in 0..8 * bytes.size {
+    var flipped = copy bytes
+    flipped[bit / 8] ^= u8(1) << (bit % 8)
+    expect decode(flipped) fails _
+  }
+
+  for size in 0..bytes.size { expect decode(bytes[..size]) fails _ }
+}
+
+// Encodes a day, and holds what its bytes decode to against every limit.
+pub fn round_trip(
+  names: [Text],
+  rows: [List<F64>],
+  exposures: [Exposure],
+  tolerance: Tolerance,
+  yesterday: PackedTable = PackedTable.empty(),
+) -> PackedTable {
+  source = Table.new(names, rows)
+  restored = decode(encode(source, exposures, tolerance, yesterday).bytes, yesterday)
+  plain.expect_promises(restored, names, rows, exposures, tolerance)
+  expect restored.guarantee() == tolerance.guarantee
+  expect verify(restored, source, exposures, tolerance) succeeds
+  if tolerance.guarantee is some(guarantee) { worst.expect_guarantee(guarantee, restored, rows) }
+  restored
+}
+
+type Series = Int where 1 <= it <= 8
+type Window = Int where 1 <= it <= 20
+type Digits = Int where 0 <= it <= 3
+
+// A window that's shorter than the number of series gives a singular table.
+test "any market can be guaranteed" (
+  size: Series,
+  window: Window,
+  seed: u8,
+  share: Digits,
+  floor: Digits,
+) {
+  market = Market.new(size, window, seed)
+  guarantee = Guarantee { share: min(0.1.powi(share), 1.0.nextafter(0.0)), floor: 0.1.powi(floor) }
+  tolerance = Tolerance { risk: 0.01, correlation: 0.1, risk_floor: 1_000.0, guarantee }
+  _ = round_trip(market.names, market.rows(), market.exposures(3, seed), tolerance)
+}
+
+test "a table with no close hedge needs no floor" {
+  market = Market.new(8)
+  guarantee = Guarantee { share: each(0.5, 0.05, 1e-5), floor: 0.0 }
+  _ = round_trip(market.names, market.rows(), [], Tolerance { ..guaranteed, guarantee })
+}
+
+test "a peg doesn't make the other series cost more" {
+  market = Market.new(40)
+  var rows = market.rows()
+  without_peg = encode(market.correlations(), [], guaranteed).bytes.size
+  for edit row in rows { row[1] = row[0] }
+  rows[1] = copy rows[0]
+  expect encode(Table.new(market.names, rows), [], guaranteed).bytes.size < without_peg * 11 / 10
+}
