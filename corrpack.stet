@@ -60,7 +60,8 @@ pub fn encode(
   bytes = if margins.establish(plain.restored, source, asked) {
     plain.bytes
   } else {
-    encoder.pack_guaranteed(Goal.new(source, exposures, others), asked) else fail :guarantee_missed
+    encoder.pack_guaranteed(Goal.new(source, exposures, others), asked, yesterday)
+      else fail :guarantee_missed
   }
 
   encoded = read_back(archive.with_guarantee(bytes, asked), yesterday)

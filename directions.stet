@@ -11,6 +11,14 @@ pub fn Directions.of(vectors: [Vector], factors: Size) -> Directions {
   Directions { factors, vectors: vectors.map(vector => as_floats(vector, factors)) }
 }
 
+// Adds loadings of 0, if there are fewer factors than this.
+pub fn Directions.padded_to(take self, factors: Size) -> Directions {
+  var padded = self
+  padded.factors = max(padded.factors, factors)
+  for edit vector in padded.vectors { vector.grow_to(padded.factors, 0.0) }
+  padded
+}
+
 pub fn as_floats(vector: Vector, factors: Size) -> List<F64> {
   require vector.loadings.size <= factors
 

@@ -73,9 +73,24 @@ fn from_repair(goal: Goal) -> Packing? {
 
 // Returns bytes whose vectors meet both the goal and the guarantee, or none if it finds none. A
 // guarantee covers every hedge, so this starts from vectors that explain all of the table.
-pub fn pack_guaranteed(goal: Goal, guarantee: Guarantee) -> List<u8>? {
-  zeros = List.filled(goal.original.size(), Vector.zero())
-  guaranteed(goal, guarantee, cholesky.exact_vectors(goal.original), zeros, PackedTable.empty())
+pub fn pack_guaranteed(goal: Goal, guarantee: Guarantee, yesterday: PackedTable) -> List<u8>? {
+  size = goal.original.size()
+  old_vectors =
+    goal.original.names().map(name => yesterday.row_of(name).map(row => yesterday.vectors[row]))
+  bases = old_vectors.map(vector => vector else Vector.zero())
+
+  // Cholesky's method ends each vector at its own factor, so their sizes give yesterday's order. In
+  // the same order, today's vectors come out close to them. New series go last.
+  order = List
+    .filled_by(size, row => Size(row))
+    .sorted_by(row => (old_vectors[row] is none, bases[row].loadings.size))
+  in_order = cholesky.exact_vectors(goal.original, order)
+  alone =
+    guaranteed(goal, guarantee, in_order, List.filled(size, Vector.zero()), PackedTable.empty())
+  if old_vectors.all(vector => vector is none) { return alone }
+
+  reusing = guaranteed(goal, guarantee, in_order.padded_to(factor_count(bases)), bases, yesterday)
+  [alone, reusing].filter_map(bytes => bytes).min_by(bytes => bytes.size)
 }
 
 fn guaranteed(

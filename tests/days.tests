@@ -6,7 +6,7 @@ import ../samples/market { Market }
 const everyday = Tolerance { risk: 0.01, correlation: 0.1 }
 
 // The market's table for just these series, in this order.
-fn excerpt(market: Market, series: [Int]) -> (List<Text>, List<List<F64>>) {
+pub fn excerpt(market: Market, series: [Int]) -> (List<Text>, List<List<F64>>) {
   rows = market.rows()
   (series.map(i => market.names[i]), series.map(i => series.map(j => rows[i][j])))
 }
