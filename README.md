@@ -42,7 +42,7 @@ On the next day, pass `encoded.restored` as the last argument of `encode`, and l
 - `correlation` is how far any entry may move, which is what protects the others. With 2.0, only the samples count.
 - `risk_floor` is an amount by which any risk may move, and is 0 unless you set it. A nearly perfect hedge needs it, because a restored correlation is only good to about 1e-7. A thousandth of the hedge's largest amount is usually enough.
 
-An impossible original can't come back closer than the nearest valid table. **If some valid table is within 90% of each tolerance, expect `encode` to succeed.** Three series with every correlation -1 are 0.5 from a valid table, so they need a `correlation` of 0.56. With less room than that, it may fail though an answer exists. It may also fail near the format's precision: for a `correlation` under 1e-5, or a risk that may move by less than 1e-5 of its exposure's largest amount. A nearly perfect hedge, whose risk is under a hundredth of that amount, has to be free to move by a thousandth of it, and may need more if it holds hundreds of series.
+An impossible original can't come back closer than the nearest valid table. **If some valid table is within 90% of each tolerance, expect `encode` to succeed.** Three series with every correlation -1 are 0.5 from a valid table, so they need a `correlation` of 0.56. With less room than that, it may fail though an answer exists. It may also fail near the format's precision: for a `correlation` under 1e-6, or a risk that may move by less than 1e-5 of its exposure's largest amount. A nearly perfect hedge, whose risk is under a hundredth of that amount, has to be free to move by a thousandth of it, and may need more if it holds hundreds of series.
 
 When it can't meet the tolerance, the `Problem` says what's in the way:
 - `:correlation_missed` means that `correlation` couldn't be met even with no exposures. The pair is just one of those that missed.

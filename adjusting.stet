@@ -18,7 +18,8 @@ const last_share = 0.92
 const overshoot = 0.25
 
 // Settling has less room, and brings a miss back to the 0.9 where README.md promises an answer.
-const settling_overshoot = 0.1
+const settled_share = 0.9
+const share_for_splitting = 0.99
 
 // The search gives up when this many passes haven't halved the squared misses.
 const patience = 6
@@ -51,15 +52,19 @@ pub fn adjust(edit directions: Directions, goal: Goal) -> Bool {
   false
 }
 
-// Adjusts vectors that have no room to spare for rounding. It rounds them before each pass, so if
-// it returns true, they're within tolerance just as they'll be stored. It gives up when `max_wait`
-// passes haven't halved the squared misses.
-pub fn settle(edit directions: Directions, goal: Goal, max_wait: Int) -> Bool {
+// How settled vectors will be stored: rounded at the finest level, or by `rounding.split_finely`.
+pub type Storage = rounded | split
+
+// Adjusts vectors that have no room to spare for rounding. It rounds them before each pass, or else
+// leaves the little room that splitting needs, so if it returns true, they're within tolerance as
+// they'll be stored. It gives up when `max_wait` passes haven't halved the squared misses.
+pub fn settle(edit directions: Directions, goal: Goal, max_wait: Int, storage: Storage) -> Bool {
+  share = if storage == :split { share_for_splitting } else { 1.0 }
+  allowed = Misses { share, overshoot: share - settled_share }
   var to_beat = F64.max_value(), passes_left = max_wait
   while passes_left > 0 {
-    directions = rounding.at_finest(directions)
-    misses =
-      correct_all(edit directions, goal, Misses { share: 1.0, overshoot: settling_overshoot })
+    if storage == :rounded { directions = rounding.at_finest(directions) }
+    misses = correct_all(edit directions, goal, allowed)
     if misses.count == 0 { return true }
 
     passes_left -= 1

@@ -14,6 +14,7 @@ import ./directions { Directions }
 import ./eigen { Eigen }
 import ./goal { Goal }
 import ./limits { Limits, Matrix, zeros }
+import ./rounding
 
 // It aims at this share of each allowance. README.md promises to find a table if there's one within
 // 0.9, which is less.
@@ -28,6 +29,9 @@ pub fn round_limit(size: Size) -> Size {
 
 // Below this, the sign of a sum over the push may come from rounding alone.
 const faintest_push = 1e-9
+
+// This brings a correlation within about 1e-10, and the promise leaves at least 1e-8 of room.
+const split_parts = 3
 
 // Returns vectors that are within tolerance, or none if it finds none.
 pub fn repair(goal: Goal, max_rounds: Size) -> Directions? {
@@ -55,13 +59,17 @@ pub fn repair(goal: Goal, max_rounds: Size) -> Directions? {
     // hopeless.
     if round.is_power_of_two() or is_hopeless {
       var directions = with_length_one(vectors)
-      if adjusting.settle(edit directions, goal, 4 + 2 * round) { return directions }
+      if adjusting.settle(edit directions, goal, 4 + 2 * round, :rounded) { return directions }
     }
 
     if is_hopeless { return none }
   }
 
-  none
+  // The room that's left may be narrower than a loading's step. Splitting takes more bytes, so it
+  // goes last.
+  var directions = with_length_one(eigen.positive_vectors())
+  if not adjusting.settle(edit directions, goal, 4 + 2 * max_rounds, :split) { return none }
+  rounding.split_finely(directions, split_parts)
 }
 
 fn products(vectors: [List<F64>]) -> Matrix { vectors.map(a => vectors.map(b => math.dot(a, b))) }

@@ -182,6 +182,42 @@ pub fn with_full_length(targets: Directions) -> Directions {
   Directions.of(vectors, factor_count(vectors))
 }
 
+// Each part of a split factor is this much smaller than the one before.
+const part_ratio = 16.0
+
+// Returns vectors that the finest level stores exactly, and whose correlations are far closer to
+// the targets' than one of its steps. Each factor is split into ever smaller parts, and each part
+// makes up for the rounding of those before it. So every part adds about a digit, and more bytes.
+pub fn split_finely(targets: Directions, parts: Size) -> Directions {
+  sizes = List.filled_by(parts, part => part_ratio.powi(-part))
+  length = math.dot(sizes, sizes).sqrt()
+  weights = sizes.map(size => size / length)
+  Directions.of(
+    targets.vectors.map(target => split_vector(target, weights)),
+    parts * targets.factors,
+  )
+}
+
+fn split_vector(target: [F64], weights: [F64]) -> Vector {
+  // If the vector comes out longer than 1, it's tried again from a little shorter.
+  var shortening = 0.0
+  loop {
+    var codes = List<Code>()
+    for loading in target {
+      var owed = 0.0
+      for weight in weights {
+        steps = (1.0 - shortening) * loading * weight * F64(unit)
+        code = (steps + owed / weight).round_half_even()
+        owed += (steps - code) * weight
+        codes.push(Code(code.to_int() else panic("a target is finite")))
+      }
+    }
+
+    if Change { level: 0, codes }.applied_to(Vector.zero()) is some(vector) { return vector }
+    shortening = 2.0 * shortening + F64.epsilon()
+  }
+}
+
 // Rounding can make a vector longer than 1. Then each loading is first pulled toward 0 by one of
 // these shares of a step. At the finest level, the last of them shortens every loading.
 const pulls = [0.0, 0.03125, 0.125, 0.25, 0.5, 1.0]

@@ -30,3 +30,22 @@ test "any direction of length 1 can be rounded at the finest level" (loadings: L
   if length == 0.0 { return }
   expect round_at(0, floats.map(loading => loading / length), Vector.zero()) is not none
 }
+
+test "each part of a split factor brings a correlation about a digit closer" (
+  loadings: [[i16; 4]; 3],
+) {
+  vectors = loadings.map(whole => {
+    floats = whole.map(loading => F64(loading))
+    length = max(math.dot(floats, floats).sqrt(), 30_000.0)
+    floats.map(loading => loading / length)
+  })
+
+  (parts, error) = each((3, 1e-9), (6, 1e-12))
+  split = split_finely(Directions { factors: 4, vectors }, parts)
+  expect at_finest(split).vectors == split.vectors
+  for i, a in vectors {
+    for j, b in vectors {
+      expect math.dot(split.vectors[i], split.vectors[j]).is_near(math.dot(a, b), error)
+    }
+  }
+}

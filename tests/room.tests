@@ -169,14 +169,7 @@ pub fn curves(size: Size, edit rng: random.Rng) -> (List<List<F64>>, List<Int>) 
   (correlations_of(vectors), followers)
 }
 
-// README.md's promise stops at a `correlation` of 1e-5.
-type CoarseDigits = Int where 0 <= it <= 4
-
-test "it's enough too when the samples are close hedges" (
-  size: Series,
-  digits: CoarseDigits,
-  seed: u16,
-) {
+test "it's enough too when the samples are close hedges" (size: Series, digits: Digits, seed: u16) {
   var rng = random.new(seed)
   (valid, followers) = curves(size, edit rng)
 
@@ -213,4 +206,16 @@ test "it's enough too when the samples are close hedges" (
 test "a repair can use nearly all of each tolerance" {
   rows: List<List<F64>> = [[1.0, 0.99, -0.3], [0.99, 1.0, -0.7], [-0.3, -0.7, 1.0]]
   expect_success(rows, [spread(0, 1)], Tolerance { risk: 0.001, correlation: 0.14 })
+}
+
+// These were refused, though a valid table of two factors is within 90% of each limit. The tenth
+// that's left of the spread's limit is less than one step of a loading.
+test "it's enough at a correlation of 1e-6, where rounding is too coarse for a close hedge" {
+  (first, second, close, risk) = each(
+    (-0.26652114446028813, -0.2780922954330426, 0.999927856396319, 0.0010894471586855073),
+    (0.5906559546513771, 0.5805470083240145, 0.9999224000881143, 0.0009757726506870805),
+    (-0.6733821899617575, -0.6631664855560679, 0.9999058635201571, 0.0007287960750637616),
+  )
+  rows: List<List<F64>> = [[1.0, first, second], [first, 1.0, close], [second, close, 1.0]]
+  expect_success(rows, [spread(2, 1)], Tolerance { risk, correlation: 1e-6 })
 }
