@@ -8,6 +8,7 @@ import ./encoder
 import ./exposure
 import ./goal { Goal }
 import ./guarantee
+import ./guaranteeing
 import ./margins
 import ./original
 import ./packed
@@ -60,7 +61,7 @@ pub fn encode(
   bytes = if margins.establish(plain.restored, source, asked) {
     plain.bytes
   } else {
-    encoder.pack_guaranteed(Goal.new(source, exposures, others), asked, yesterday)
+    guaranteeing.pack(Goal.new(source, exposures, others), asked, yesterday)
       else fail :guarantee_missed
   }
 

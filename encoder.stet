@@ -5,8 +5,6 @@ import ./cholesky
 import ./directions { Directions }
 import ./fitting
 import ./goal { Goal }
-import ./guarantee { Guarantee }
-import ./headroom { Headroom }
 import ./packed { PackedTable, Vector, factor_count }
 import ./repairing
 import ./rounding
@@ -69,40 +67,6 @@ fn from_repair(goal: Goal) -> Packing? {
   size = goal.original.size()
   repaired = try repairing.repair(goal, repairing.round_limit(size))
   Packing.new(goal, repaired, List.filled(size, Vector.zero()), PackedTable.empty())
-}
-
-// Returns bytes whose vectors meet both the goal and the guarantee, or none if it finds none. A
-// guarantee covers every hedge, so this starts from vectors that explain all of the table.
-pub fn pack_guaranteed(goal: Goal, guarantee: Guarantee, yesterday: PackedTable) -> List<u8>? {
-  size = goal.original.size()
-  old_vectors =
-    goal.original.names().map(name => yesterday.row_of(name).map(row => yesterday.vectors[row]))
-  bases = old_vectors.map(vector => vector else Vector.zero())
-
-  // Cholesky's method ends each vector at its own factor, so their sizes give yesterday's order. In
-  // the same order, today's vectors come out close to them. New series go last.
-  order = List
-    .filled_by(size, row => Size(row))
-    .sorted_by(row => (old_vectors[row] is none, bases[row].loadings.size))
-  in_order = cholesky.exact_vectors(goal.original, order)
-  alone =
-    guaranteed(goal, guarantee, in_order, List.filled(size, Vector.zero()), PackedTable.empty())
-  if old_vectors.all(vector => vector is none) { return alone }
-
-  reusing = guaranteed(goal, guarantee, in_order.padded_to(factor_count(bases)), bases, yesterday)
-  [alone, reusing].filter_map(bytes => bytes).min_by(bytes => bytes.size)
-}
-
-fn guaranteed(
-  goal: Goal,
-  guarantee: Guarantee,
-  targets: Directions,
-  bases: [Vector],
-  yesterday: PackedTable,
-) -> List<u8>? {
-  headroom = try Headroom.new(goal.original, guarantee, targets)
-  (changes, is_within_tolerance) = rounding.round(goal, targets, bases, headroom)
-  if is_within_tolerance { archive.write(goal.original.names(), changes, yesterday) } else { none }
 }
 
 type Packing { bytes: List<u8>, is_within_tolerance: Bool }

@@ -140,9 +140,38 @@ test "a table with no close hedge needs no floor" {
 
 test "a peg doesn't make the other series cost more" {
   market = Market.new(40)
-  var rows = market.rows()
   without_peg = encode(market.correlations(), [], guaranteed).bytes.size
-  for edit row in rows { row[1] = row[0] }
-  rows[1] = copy rows[0]
+  rows = with_peg(market, 1.0)
   expect encode(Table.new(market.names, rows), [], guaranteed).bytes.size < without_peg * 11 / 10
+}
+
+// Returns a market's rows, with the second series pegged to the first.
+fn with_peg(market: Market, sign: F64) -> List<List<F64>> {
+  var rows = market.rows()
+  rows[0][0] = 1.0
+  for edit row in rows { row[1] = sign * row[0] }
+  rows[1] = rows[0].map(entry => sign * entry)
+  rows
+}
+
+type FineDigits = Int where 2 <= it <= 9
+
+// The finest of these limits are only met by luck in the rounding, which a guarantee mustn't spoil.
+test "samples that can be kept without a guarantee can be kept with one" (
+  window: Window,
+  seed: u8,
+  risk: FineDigits,
+  entry: FineDigits,
+) {
+  market = Market.new(6, window, seed)
+  sign = each(1.0, -1.0)
+  rows = with_peg(market, sign)
+  peg = Exposure { name: "peg", amounts: [(market.names[0], 1e6), (market.names[1], -sign * 1e6)] }
+  exposures = market.exposures(2, seed) + each([], [peg])
+  others = Tolerance { risk: 0.1.powi(risk), correlation: 0.1.powi(entry) }
+  _ = encode(Table.new(market.names, rows), exposures, others) catch _ { return }
+  _ = round_trip(market.names, rows, exposures, Tolerance {
+    ..others,
+    guarantee: Guarantee { share: 0.001, floor: 0.001 },
+  })
 }

@@ -1,0 +1,63 @@
+// Tries the ways to pack a table under a guarantee, from the cheapest on.
+//
+// A guarantee covers every hedge, so short vectors seldom do. These explain all of the table.
+
+import ./archive
+import ./cholesky
+import ./directions { Directions }
+import ./goal { Goal }
+import ./guarantee { Guarantee }
+import ./headroom { Headroom }
+import ./packed { PackedTable, Vector, factor_count }
+import ./rounding
+
+// This brings a correlation within about 1e-13, and more parts would gain nothing.
+const split_parts = 6
+
+// Returns bytes whose vectors meet both the goal and the guarantee, or none if it finds none.
+pub fn pack(goal: Goal, guarantee: Guarantee, yesterday: PackedTable) -> List<u8>? {
+  if in_yesterdays_order(goal, guarantee, yesterday) is some(bytes) { return bytes }
+
+  // A sample may need more than rounding keeps, as a perfect hedge with no floor does.
+  exact = cholesky.exact_vectors(goal.original)
+  alone(goal, guarantee, exact)
+    else alone(goal, guarantee, rounding.with_full_length(exact))
+    else alone(
+      goal,
+      guarantee,
+      rounding.with_full_length(rounding.split_finely(exact, split_parts)),
+    )
+}
+
+fn in_yesterdays_order(goal: Goal, guarantee: Guarantee, yesterday: PackedTable) -> List<u8>? {
+  old_rows = goal.original.names().map(name => yesterday.row_of(name))
+  bases = old_rows.map(row => if row is some(at) { yesterday.vectors[at] } else { Vector.zero() })
+
+  // Cholesky's method ends each vector at its own factor, so their sizes give yesterday's order. In
+  // the same order, today's vectors come out close to them. New series go last.
+  rows = List.filled_by(bases.size, row => Size(row))
+  order = rows.sorted_by(row => (old_rows[row] is none, bases[row].loadings.size))
+  targets = cholesky.exact_vectors(goal.original, order)
+  fresh = alone(goal, guarantee, targets)
+  if old_rows.all(row => row is none) { return fresh }
+
+  reusing = rounded(goal, guarantee, targets.padded_to(factor_count(bases)), bases, yesterday)
+  [fresh, reusing].filter_map(bytes => bytes).min_by(bytes => bytes.size)
+}
+
+fn alone(goal: Goal, guarantee: Guarantee, targets: Directions) -> List<u8>? {
+  zeros = List.filled(goal.original.size(), Vector.zero())
+  rounded(goal, guarantee, targets, zeros, PackedTable.empty())
+}
+
+fn rounded(
+  goal: Goal,
+  guarantee: Guarantee,
+  targets: Directions,
+  bases: [Vector],
+  yesterday: PackedTable,
+) -> List<u8>? {
+  headroom = try Headroom.new(goal.original, guarantee, targets)
+  (changes, is_within_tolerance) = rounding.round(goal, targets, bases, headroom)
+  if is_within_tolerance { archive.write(goal.original.names(), changes, yesterday) } else { none }
+}
