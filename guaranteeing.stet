@@ -2,34 +2,70 @@
 //
 // A guarantee covers every hedge, so short vectors seldom do. These explain all of the table.
 
+import math
+import ./adjusting
 import ./archive
 import ./cholesky
 import ./directions { Directions }
 import ./goal { Goal }
 import ./guarantee { Guarantee }
 import ./headroom { Headroom }
+import ./margins
+import ./original { Table }
 import ./packed { PackedTable, Vector, factor_count }
+import ./repairing
 import ./rounding
 
 // This brings a correlation within about 1e-13, and more parts would gain nothing.
 const split_parts = 6
 
+// If settling takes longer than this, a whole repair does better.
+const settling_wait = 16
+
 // Returns bytes whose vectors meet both the goal and the guarantee, or none if it finds none.
 pub fn pack(goal: Goal, guarantee: Guarantee, yesterday: PackedTable) -> List<u8>? {
-  if in_yesterdays_order(goal, guarantee, yesterday) is some(bytes) { return bytes }
+  if not margins.could_establish(goal.original, guarantee) { return none }
+  if like(goal.original, goal, guarantee, yesterday) is some(bytes) { return bytes }
 
-  // A sample may need more than rounding keeps, as a perfect hedge with no floor does.
-  exact = cholesky.exact_vectors(goal.original)
-  alone(goal, guarantee, exact)
-    else alone(goal, guarantee, rounding.with_full_length(exact))
-    else alone(
-      goal,
-      guarantee,
-      rounding.with_full_length(rounding.split_finely(exact, split_parts)),
-    )
+  // The original may be impossible, or its diagonal may be a little off 1. Settling can't reach a
+  // limit of 0, which rounding can for a peg, so the nearest table is tried even if it gives up.
+  var near = repairing.nearest_valid(goal.original), settled = copy near
+  if adjusting.settle(edit settled, goal, settling_wait, :split) { near = settled }
+  if like(table_of(near, goal), goal, guarantee, yesterday) is some(bytes) { return bytes }
+
+  repaired = try repairing.repair(goal, repairing.round_limit(goal.original.size()))
+  like(table_of(repaired, goal), goal, guarantee, yesterday)
 }
 
-fn in_yesterdays_order(goal: Goal, guarantee: Guarantee, yesterday: PackedTable) -> List<u8>? {
+fn table_of(directions: Directions, goal: Goal) -> Table {
+  vectors = directions.vectors
+  var rows = vectors.map(a => vectors.map(b => math.dot(a, b)))
+  for at, edit row in rows { row[at] = 1.0 }
+  Table.new(goal.original.names(), rows) catch _ { panic("no vector is longer than 1") }
+}
+
+// Rounds the vectors of a table that stands in for the original. They're still held to the
+// original.
+fn like(model: Table, goal: Goal, guarantee: Guarantee, yesterday: PackedTable) -> List<u8>? {
+  if in_yesterdays_order(model, goal, guarantee, yesterday) is some(bytes) { return bytes }
+
+  // A sample may need more than rounding keeps, as a perfect hedge with no floor does.
+  exact = cholesky.exact_vectors(model)
+  alone(goal, guarantee, exact)
+    else alone(goal, guarantee, rounding.with_full_length(exact))
+    else alone(goal, guarantee, finest(exact))
+}
+
+fn finest(targets: Directions) -> Directions {
+  rounding.with_full_length(rounding.split_finely(targets, split_parts))
+}
+
+fn in_yesterdays_order(
+  model: Table,
+  goal: Goal,
+  guarantee: Guarantee,
+  yesterday: PackedTable,
+) -> List<u8>? {
   old_rows = goal.original.names().map(name => yesterday.row_of(name))
   bases = old_rows.map(row => if row is some(at) { yesterday.vectors[at] } else { Vector.zero() })
 
@@ -37,7 +73,7 @@ fn in_yesterdays_order(goal: Goal, guarantee: Guarantee, yesterday: PackedTable)
   // the same order, today's vectors come out close to them. New series go last.
   rows = List.filled_by(bases.size, row => Size(row))
   order = rows.sorted_by(row => (old_rows[row] is none, bases[row].loadings.size))
-  targets = cholesky.exact_vectors(goal.original, order)
+  targets = cholesky.exact_vectors(model, order)
   fresh = alone(goal, guarantee, targets)
   if old_rows.all(row => row is none) { return fresh }
 

@@ -17,7 +17,11 @@ pub type Headroom {
 
 // Returns none if the targets can't be shown to meet the guarantee even before they're rounded.
 pub fn Headroom.new(original: Table, guarantee: Guarantee, targets: Directions) -> Headroom? {
-  margins = Margins.new(original, guarantee)
+  margins = try Margins.that_hold(
+    original,
+    guarantee,
+    (i, j) => math.dot(targets.vectors[i], targets.vectors[j]),
+  )
   var tightness = List.filled(original.size(), 0.0)
   for margin in [margins.rising, margins.falling] {
     add_inverse_diagonal(edit tightness, try root_for(margin, original, targets))

@@ -14,6 +14,7 @@ import ./directions { Directions }
 import ./eigen { Eigen }
 import ./goal { Goal }
 import ./limits { Limits, Matrix, zeros }
+import ./original { Table }
 import ./rounding
 
 // It aims at this share of each allowance. README.md promises to find a table if there's one within
@@ -70,6 +71,13 @@ pub fn repair(goal: Goal, max_rounds: Size) -> Directions? {
   var directions = with_length_one(eigen.positive_vectors())
   if not adjusting.settle(edit directions, goal, 4 + 2 * max_rounds, :split) { return none }
   rounding.split_finely(directions, split_parts)
+}
+
+// Returns the vectors of about the nearest valid table, whatever the goal is.
+pub fn nearest_valid(original: Table) -> Directions {
+  var eigen = Eigen.new(original.size())
+  eigen.align(List.filled_by(original.size(), row => copy original.row(row)))
+  with_length_one(eigen.positive_vectors())
 }
 
 fn products(vectors: [List<F64>]) -> Matrix { vectors.map(a => vectors.map(b => math.dot(a, b))) }

@@ -1,6 +1,7 @@
 // Requests that no market would make. Each has to be met or refused, and never end in a panic.
 
-import corrpack { Exposure, PackedTable, Table, Tolerance, decode, encode, verify }
+import corrpack { Exposure, Guarantee, PackedTable, Table, Tolerance, decode, encode, verify }
+import ./worst
 
 type Entry = Int where -4 <= it <= 4
 type Row = Int where 0 <= it < 5
@@ -39,5 +40,17 @@ test "any request is met or refused" (
     encoded = encode(source, exposures, tolerance, yesterday) catch _ { continue }
     yesterday = decode(encoded.bytes, yesterday)
     expect verify(yesterday, source, exposures, tolerance) succeeds
+  }
+}
+
+test "any guarantee is met or refused" (days: [[[Entry; 5]; 5]; 2], share: F64, floor: F64) {
+  guarantee = Guarantee { share: each(share.abs(), 0.05), floor: each(floor.abs(), 1.2) }
+  tolerance = Tolerance { risk: 0.0, correlation: 1.0, guarantee }
+  var yesterday = PackedTable.empty()
+  for entries in days {
+    source = table_of(entries)
+    encoded = encode(source, [], tolerance, yesterday) catch _ { continue }
+    yesterday = decode(encoded.bytes, yesterday)
+    worst.expect_guarantee(guarantee, yesterday, List.filled_by(5, row => copy source.row(row)))
   }
 }
