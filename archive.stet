@@ -72,6 +72,8 @@ DecodeError is Shown {
 pub fn write(names: [Text], changes: [Change], yesterday: PackedTable) -> List<u8> {
   require changes.size == names.size
 
+  claim guarantee_in(result) is none
+
   var factors: Size = 0
   for change in changes {
     if change.codes.find_last_where(code => code != 0) is some(last) {
@@ -96,9 +98,17 @@ pub fn write(names: [Text], changes: [Change], yesterday: PackedTable) -> List<u
   bytes
 }
 
+// The guarantee that a header holds. Yesterday's table has no say in it.
+pub spec fn guarantee_in(bytes: [u8]) -> Guarantee? {
+  if bytes.size < 20 or bytes[2] != 2 { return none }
+  Guarantee { share: F64.from_bits(bytes.load_le64(4)), floor: F64.from_bits(bytes.load_le64(12)) }
+}
+
 // Adds a guarantee to bytes that `write` returned.
 pub fn with_guarantee(plain: [u8], guarantee: Guarantee) -> List<u8> {
   require plain.size >= 8
+
+  claim identical(guarantee_in(result), guarantee)
 
   var bytes = copy signature.bytes
   bytes.extend([guaranteed_version, plain[3]])
@@ -110,6 +120,8 @@ pub fn with_guarantee(plain: [u8], guarantee: Guarantee) -> List<u8> {
 }
 
 pub fn read(bytes: [u8], yesterday: PackedTable) -> PackedTable fails DecodeError {
+  claim if succeeds { identical(result.guarantee(), guarantee_in(bytes)) }
+
   parts = open(bytes)
   if parts.fingerprint.is_empty() { return read_body(parts, PackedTable.empty()) }
   if parts.fingerprint != fingerprint(yesterday)[..fingerprint_size] {
@@ -132,6 +144,8 @@ type Parts {
 
 // Checks the header and the checksum.
 fn open(bytes: [u8]) -> Parts fails DecodeError {
+  claim if succeeds { identical(result.guarantee, guarantee_in(bytes)) }
+
   if not bytes.starts_with(signature) { fail DecodeError.not_a_table }
   if bytes.size < 8 { fail DecodeError.damaged }
   version = bytes[2]
@@ -160,6 +174,8 @@ fn open(bytes: [u8]) -> Parts fails DecodeError {
 
 // Nothing is reserved for the counts that the input gives, so memory only grows as bytes are read.
 fn read_body(parts: Parts, yesterday: PackedTable) -> PackedTable fails DecodeError {
+  claim if succeeds { identical(result.guarantee(), parts.guarantee) }
+
   {
     var reader = Reader.new(parts.body), model = Model {}
     var names = Names.empty(), vectors = List<Vector>()

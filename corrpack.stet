@@ -47,6 +47,10 @@ pub fn encode(
     tolerance.keeps_correlations(result.restored, source, limits)
   }
 
+  // The table has just the guarantee that was asked for, and only if it was established.
+  claim if succeeds { identical(result.restored.guarantee(), limits.guarantee) }
+  claim if succeeds { tolerance.keeps_guarantee(result.restored, source, limits) }
+
   if not limits.is_valid() { fail :bad_tolerance }
 
   // The other limits go first, so that the guarantee is only blamed when it alone is in the way.
@@ -65,7 +69,7 @@ pub fn encode(
       else fail :guarantee_missed
   }
 
-  encoded = read_back(archive.with_guarantee(bytes, asked), yesterday)
+  encoded = read_back(bytes, asked, yesterday)
   verify(encoded.restored, source, exposures, limits) catch _ { fail :guarantee_missed }
   encoded
 }
@@ -78,12 +82,19 @@ fn best_effort(
   yesterday: PackedTable,
 ) -> Encoded fails Problem {
   claim if succeeds { identical(decode(result.bytes, yesterday), result.restored) }
+  claim if succeeds { result.restored.guarantee() is none }
 
-  read_back(encoder.pack(Goal.new(source, exposures, limits), yesterday), yesterday)
+  read_back(encoder.pack(Goal.new(source, exposures, limits), yesterday), none, yesterday)
 }
 
 // What's verified is what a reader of the bytes will get.
-fn read_back(take bytes: List<u8>, yesterday: PackedTable) -> Encoded {
+fn read_back(take plain: List<u8>, asked: Guarantee?, yesterday: PackedTable) -> Encoded {
+  proved require archive.guarantee_in(plain) is none
+
+  claim identical(decode(result.bytes, yesterday), result.restored)
+  claim identical(result.restored.guarantee(), asked)
+
+  bytes = if asked is some(stored) { archive.with_guarantee(plain, stored) } else { plain }
   restored = decode(bytes, yesterday) catch _ { panic("what was just written can be read") }
   Encoded { bytes, restored }
 }

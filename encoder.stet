@@ -70,6 +70,7 @@ fn from_repair(goal: Goal) -> Packing? {
 }
 
 type Packing { bytes: List<u8>, is_within_tolerance: Bool }
+  claim archive.guarantee_in(@bytes) is none
 
 fn Packing.new(
   goal: Goal,

@@ -10,6 +10,8 @@
 // some matrix gives the exposure. If Cholesky's method finds that matrix's root, the margin is a
 // sum of squares, whatever the amounts are.
 
+part margins_proofs
+
 import math
 import ./guarantee { Guarantee }
 import ./original { Table }

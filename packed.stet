@@ -179,6 +179,8 @@ pub fn PackedTable.risk_by_row(self, amounts: [F64]) -> F64 fails Problem {
 
 // Returns the range in which the exposure's risk lay in the original table.
 pub fn PackedTable.risk_range(self, exposure: Exposure) -> RiskRange fails Problem {
+  claim succeeds == (@guarantee() is not none and @risk(exposure) returns _)
+
   guarantee = @guaranteed else fail :no_guarantee
   weights = Weights.of(exposure, @series)
   guarantee.range(weights, @variance_of(weights))
@@ -186,6 +188,8 @@ pub fn PackedTable.risk_range(self, exposure: Exposure) -> RiskRange fails Probl
 
 // The same, for one amount for each series, in the order of `names`.
 pub fn PackedTable.risk_range_by_row(self, amounts: [F64]) -> RiskRange fails Problem {
+  claim succeeds == (@guarantee() is not none and @risk_by_row(amounts) returns _)
+
   guarantee = @guaranteed else fail :no_guarantee
   weights = Weights.by_row(amounts, @series)
   guarantee.range(weights, @variance_of(weights))

@@ -68,11 +68,18 @@ pub spec fn keeps_correlations(
   }
 }
 
+// This names the check, so it only says that the check was made. margins.stet says why it's enough.
+pub spec fn keeps_guarantee(restored: PackedTable, original: Table, tolerance: Tolerance) -> Bool {
+  guarantee = tolerance.guarantee else return true
+  restored.size() == original.size() and margins.establish(restored, original, guarantee)
+}
+
 pub fn verify(restored: PackedTable, original: Table, exposures: [Exposure], tolerance: Tolerance)
     fails Problem {
   claim if succeeds { restored.names() == original.names() }
   claim if succeeds { keeps_risks(restored, original, exposures, tolerance) }
   claim if succeeds { keeps_correlations(restored, original, tolerance) }
+  claim if succeeds { keeps_guarantee(restored, original, tolerance) }
 
   if not tolerance.is_valid() { fail :bad_tolerance }
   names = original.names()
