@@ -38,6 +38,12 @@ test "a risk may rise from 0 or fall to 0 by the floor, and no more" {
   expect not passes(packed(pair(after)), pair(before), Guarantee { share: 0.05, floor: 0.0099 })
 }
 
+test "with no floor, a risk can't fall to 0 from the least that a float can give it" {
+  expect packed(pair(1.0)).entry(0, 1) == 1.0
+  guarantee = Guarantee { share: each(0.05, 0.5, 0.9), floor: 0.0 }
+  expect not passes(packed(pair(1.0)), pair(0.9999999999999999), guarantee)
+}
+
 test "an original's diagonal counts, even if it's only just off 1" {
   rows: List<List<F64>> = [[1.0000009, 1.0], [1.0, 1.0000009]]
   expect passes(packed(pair(1.0)), rows, Guarantee { share: 0.05, floor: 0.001 })
