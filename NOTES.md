@@ -1,6 +1,7 @@
 # Notes
 
 ## Open questions
+- **Must a guarantee be given beside a sample whose risk may not move at all?** With `risk` at 0, or under about 1e-12, a sample only encodes when rounding happens to hit it exactly, as it can a correlation of 0.5. A guarantee needs finer vectors, which may not have the same luck, so about 1 in 100 such requests fails with `:guarantee_missed`. That falls short of "a valid table that would encode without a guarantee has to encode with one". It's taken to be acceptable, since floats can't promise an exact risk. A peg's hedge isn't affected.
 - **What if the high end of a range is too large for a float, though the risk isn't?** It's taken to be infinity, which is still true, so that a range is refused just when a risk is. The alternative is `:risk_overflows`.
 
 ## Rules that must always hold
@@ -19,8 +20,9 @@
 - The bytes are trusted. Forged ones still give a valid table, but it can be any table, with any guarantee.
 - There's no floor unless the caller sets one. So in an impossible table, a sample that's a perfect hedge is often refused without `risk_floor`.
 - Encoding has to succeed whenever some valid table is within 90% of the limits on samples and correlations, down to a `correlation` of 1e-6, with the exceptions that README.md gives.
-- A valid table that encodes without a guarantee has to encode with one whose share and floor are both at least 0.001. An impossible table may be refused a guarantee, but not merely for being impossible.
+- A valid table that encodes without a guarantee has to encode with one whose share and floor are both at least 0.001, but for the first open question. An impossible table may be refused a guarantee, but not merely for being impossible.
 - Each day has just the guarantee that was asked for that day, held to that day's original. Days with different guarantees, or none, can build on each other.
+- A request that would fail without its guarantee fails for the same reason with it.
 - `verify` checks the guarantee in the tolerance that it's given, whichever one the restored table stores.
 - An original table may be off by 1e-6 on its diagonal, past ±1 or between its two halves. It's then held to the mean of the halves. Anything further off is refused.
 - If the original table gives a sample exposure a negative variance, encoding fails, as there's no risk to keep. A variance that errors of 1e-6 in the entries could explain counts as 0. For a guarantee, any negative variance counts as a risk of 0.

@@ -32,21 +32,47 @@ On the next day, pass `encoded.restored` as the last argument of `encode`, and l
 | `encode(table, exposures, tolerance, yesterday)` | Returns `bytes` and the `restored` table, or fails with a `Problem`. `yesterday` is optional. |
 | `decode(bytes, yesterday)` | Returns a `PackedTable`, or fails with a `DecodeError`. |
 | `needs_yesterday(bytes)` | Says whether the bytes build on an earlier table. |
-| `verify(restored, table, exposures, tolerance)` | Fails unless `restored` is within tolerance. Use it to try other exposures. |
+| `verify(restored, table, exposures, tolerance)` | Fails unless `restored` is within tolerance. Use it to try other exposures, or another guarantee. |
 | `restored.risk(exposure)`, `risk_by_row(amounts)` | Returns a standard deviation, straight from the vectors. |
+| `restored.guarantee()` | Returns the `Guarantee` that the table was encoded with, or none. |
+| `restored.risk_range(exposure)`, `risk_range_by_row(amounts)` | Returns the `low` and `high` between which the original risk lay, or fails with `:no_guarantee`. |
 | `restored.correlation(a, b)`, `entry(row, column)`, `rows()` | Returns one correlation by name or position, or all of them. |
 | `restored.names()`, `row_of(name)`, `size()`, `factor_count()` | Describes the table. |
 
 ## Choosing a tolerance
 - `risk` is how far each sample's risk may move, as a share of it. **It says nothing about exposures that you didn't supply.**
-- `correlation` is how far any entry may move, which is what protects the others. With 2.0, only the samples count.
+- `correlation` is how far any entry may move, which protects the others a little. With 2.0, only the samples count.
+- `guarantee` protects every exposure, as the next section says. There's none unless you set it.
 - `risk_floor` is an amount by which any risk may move, and is 0 unless you set it. A nearly perfect hedge needs it, because a restored correlation is only good to about 1e-7. A thousandth of the hedge's largest amount is usually enough.
 
-An impossible original can't come back closer than the nearest valid table. **If some valid table is within 90% of each tolerance, expect `encode` to succeed.** Three series with every correlation -1 are 0.5 from a valid table, so they need a `correlation` of 0.56. With less room than that, it may fail though an answer exists. It may also fail near the format's precision: for a `correlation` under 1e-6, or a risk that may move by less than 1e-5 of its exposure's largest amount. A nearly perfect hedge, whose risk is under a hundredth of that amount, has to be free to move by a thousandth of it, and may need more if it holds hundreds of series.
+An impossible original can't come back closer than the nearest valid table. **If some valid table is within 90% of each tolerance, expect `encode` to succeed,** unless a guarantee is in the way. Three series with every correlation -1 are 0.5 from a valid table, so they need a `correlation` of 0.56. With less room than that, it may fail though an answer exists. It may also fail near the format's precision: for a `correlation` under 1e-6, or a risk that may move by less than 1e-5 of its exposure's largest amount. A nearly perfect hedge, whose risk is under a hundredth of that amount, has to be free to move by a thousandth of it, and may need more if it holds hundreds of series.
 
 When it can't meet the tolerance, the `Problem` says what's in the way:
 - `:correlation_missed` means that `correlation` couldn't be met even with no exposures. The pair is just one of those that missed.
 - `:risk_missed` names an exposure that couldn't be kept along with the correlations and the exposures that are less closely hedged. Those could be kept without it. There may be more such exposures.
+- `:guarantee_missed` means that the request succeeds without its guarantee.
+
+## Guaranteeing every exposure
+A spread that wasn't a sample can come back far off, or as 0, though each correlation is close. A guarantee rules that out, and is stored in the bytes.
+
+```stet
+guarantee = corrpack.Guarantee { share: 0.05, floor: 0.001 }
+encoded = corrpack.encode(today, [], Tolerance { risk: 0.01, correlation: 0.1, guarantee })
+
+range = corrpack.decode(encoded.bytes).risk_range(hedge)
+Console.print("The original risk was between {range.low.to_fixed(0)} and {range.high.to_fixed(0)}")
+```
+
+An exposure's size is the square root of the sum of its squared amounts, after those for one series are added. **Every possible exposure's risk then moves by at most the larger of `share` times the original risk, and `floor` times the size.** A negative variance in the original counts as a risk of 0. `share` has to be above 0 and below 1, and `floor` finite and at least 0.
+
+With restored risk r and size z, a range runs from the smaller of r / (1 + share) and r - floor × z, but not below 0, to the larger of r / (1 - share) and r + floor × z. Each end is widened by a billionth of z, for rounding.
+
+- A valid table that encodes without a guarantee also encodes with one whose share and floor are at least 0.001, even with pegs or more series than days. The exception is a sample, other than a peg's hedge, whose risk may move by less than about 1e-12 of its size. That's only ever met by luck.
+- A table that has a perfect hedge needs a floor above 0.
+- An impossible table needs a floor of a little more than √v, where -v is the lowest variance that it gives an exposure of size 1. That's 0.142 for three series with every correlation -0.51. Tight limits on samples or correlations raise it. The rule of 90% doesn't cover a guarantee.
+- Each day has just the guarantee that you ask for that day, and can build on a day that had another, or none.
+- `verify` checks the guarantee in the tolerance that you give it, and not the stored one. It's cautious, so it may refuse a table that meets it, above all near the limit or with a large share.
+- Guaranteed bytes are in version 2 of the format, which earlier versions of this package refuse. Other bytes are still in version 1.
 
 ## Size and speed
 These are from bench/main.stet, on one core, for a made-up market with a 250-day window and 60 sample exposures. Real tables will differ.
@@ -62,6 +88,16 @@ These are from bench/main.stet, on one core, for a made-up market with a 250-day
 
 For the last row, decoding takes 5 ms, and one risk over every series takes 20 µs. The format is described at the top of archive.stet.
 
+With a guarantee of share 0.05 and floor 0.001, at 1% and 0.1:
+
+| Series | First day | Later days | Mean of 11 days | Factors | Encoding: first, later |
+|-:|-:|-:|-:|-:|-:|
+| 60 | 2.4 KB | 467 B | 640 B | 60 | 9 ms, 7 ms |
+| 200 | 25 KB | 12 KB | 13 KB | 200 | 75 ms, 110 ms |
+| 1,000 | 461 KB | 359 KB | 368 KB | 251 | 3.5 s, 7.5 s |
+
+A guarantee costs the cube of the number of series. The slowest valid table that was tried, with as many days as series, took 0.12 s with 200 and 33 s with 1,000.
+
 An impossible table with a tight tolerance is slower and larger, as it may need a factor for most series. Encoding or refusing one took up to 8 s with 200 series, and up to 5 minutes with 1,000. A refusal takes several searches, to find what's in the way. Close hedges with almost no room can take ten times as long, since a search may then use all of its rounds.
 
 ## How sure it is
@@ -74,15 +110,21 @@ An impossible table with a tight tolerance is slower and larger, as it may need 
 **Proved,** for every input:
 - `Table.new` accepts exactly the square tables with distinct names whose entries are correlations, to within 1e-6. Each entry is the mean of the two that you gave for its pair of names.
 - Before either kind of `risk` adds anything up, each of the exposure's amounts is on the row of its own name. Those for one name are added, none is lost or counted twice, and all are divided by one scale. An unknown name, or a total that isn't finite, is refused. The sum over those rows is only tested.
+- A range is given just when the table has a guarantee and the exposure has a risk.
+- In exact arithmetic, an exposure meets a guarantee if the two margins in margins.stet aren't negative, and the formulas for a range then hold its original risk. That's about the algebra, and not the code.
+- A decoded table has just the guarantee in its own bytes, whatever yesterday's had.
 - No bytes can make `decode` panic, short of running out of memory.
 
 **Checked on every call** of `encode`, with a proof that the check can't be skipped:
 - The bytes decode to `restored`, and its names are the original's in the same order.
 - Each correlation is within tolerance of that day's table. proved.stet follows that all the way, from the lists that you gave `Table.new` to `correlation(a, b)` of the decoded bytes.
 - Each sample's risk has moved by no more than its share or the floor, as the two `risk` methods work it out.
+- The table has exactly the guarantee that was asked for, or none, and has passed the same check of it that `verify` makes. That check tries no exposures. It writes each margin as a sum of squares, by Cholesky's method, which covers them all.
 
 **Only tested:**
+- That the check of a guarantee is right in floats. It holds back four times the textbook bound on its rounding. Tests hunt for the worst exposure of tables that only just pass, and hold it to the guarantee's own words.
+- That a range's ends follow their formulas, and that encoding with a guarantee succeeds when it should.
 - That both kinds of `risk` are the exposure's standard deviation, which is compared with plain sums over written-out tables, and that `verify` refuses nothing that's within tolerance.
 - That encoding succeeds, ends, doesn't panic, makes small tables, reuses yesterday's vectors and names what's in the way. The rule of 90% is tested on generated tables of 3 to 10 series with up to 12 exposures, including close hedges, and tables that no valid one is any nearer to.
-- That old bytes can still be read. tests/version_1/ holds tables in version 1 of the format, which have to decode to the same names and entries, bit for bit.
-- That damaged bytes and the wrong yesterday are refused. That rests on a CRC-32 and a 64-bit fingerprint, which catch accidents and not forgery. Forged bytes can also make `decode` use about 15,000 times their size in memory.
+- That old bytes can still be read. tests/version_1/ holds tables in version 1 of the format, which have to decode to the same names and entries, bit for bit. tests/version_2.tests does the same for a guarantee.
+- That damaged bytes and the wrong yesterday are refused, including damage to the guarantee. That rests on a CRC-32 and a 64-bit fingerprint, which catch accidents and not forgery. Forged bytes can also make `decode` use about 15,000 times their size in memory.

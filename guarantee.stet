@@ -13,7 +13,7 @@ pub fn Guarantee.is_valid(self) -> Bool {
 
 pub type ValidGuarantee = Guarantee where it.is_valid()
 
-// The original risk was at least `low` and at most `high`.
+// The original risk was at least `low` and at most `high`, which is infinite if no float holds it.
 pub data RiskRange { low: F64, high: F64 }
 
 // Each end is widened by this much of the size, which is far more than rounding can move it.
