@@ -25,16 +25,17 @@ const settling_wait = 16
 // Returns bytes whose vectors meet both the goal and the guarantee, or none if it finds none.
 pub fn pack(goal: Goal, guarantee: Guarantee, yesterday: PackedTable) -> List<u8>? {
   if not margins.could_establish(goal.original, guarantee) { return none }
-  if like(goal.original, goal, guarantee, yesterday) is some(bytes) { return bytes }
+  exact = cholesky.exact_vectors(goal.original)
+  if like(goal.original, exact, goal, guarantee, yesterday) is some(bytes) { return bytes }
 
   // The original may be impossible, or its diagonal may be a little off 1. Settling can't reach a
   // limit of 0, which rounding can for a peg, so the nearest table is tried even if it gives up.
   var near = repairing.nearest_valid(goal.original), settled = copy near
   if adjusting.settle(edit settled, goal, settling_wait, :split) { near = settled }
-  if like(table_of(near, goal), goal, guarantee, yesterday) is some(bytes) { return bytes }
+  if like(table_of(near, goal), near, goal, guarantee, yesterday) is some(bytes) { return bytes }
 
   repaired = try repairing.repair(goal, repairing.round_limit(goal.original.size()))
-  like(table_of(repaired, goal), goal, guarantee, yesterday)
+  like(table_of(repaired, goal), repaired, goal, guarantee, yesterday)
 }
 
 fn table_of(directions: Directions, goal: Goal) -> Table {
@@ -44,16 +45,35 @@ fn table_of(directions: Directions, goal: Goal) -> Table {
   Table.new(goal.original.names(), rows) catch _ { panic("no vector is longer than 1") }
 }
 
-// Rounds the vectors of a table that stands in for the original. They're still held to the
+// Packs a model of the original, given as both entries and vectors. It's still held to the
 // original.
-fn like(model: Table, goal: Goal, guarantee: Guarantee, yesterday: PackedTable) -> List<u8>? {
+fn like(
+  model: Table,
+  vectors: Directions,
+  goal: Goal,
+  guarantee: Guarantee,
+  yesterday: PackedTable,
+) -> List<u8>? {
   if in_yesterdays_order(model, goal, guarantee, yesterday) is some(bytes) { return bytes }
 
   // A sample may need more than rounding keeps, as a perfect hedge with no floor does.
-  exact = cholesky.exact_vectors(model)
-  alone(goal, guarantee, exact)
-    else alone(goal, guarantee, rounding.with_full_length(exact))
-    else alone(goal, guarantee, finest(exact))
+  joined = with_pegs_joined(vectors, goal)
+  alone(goal, guarantee, vectors)
+    else alone(goal, guarantee, rounding.with_full_length(joined))
+    else alone(goal, guarantee, finest(joined))
+}
+
+// Two series can differ by 1e-8 and still have a correlation of exactly 1 or -1. If their hedge is
+// a sample, this gives them the same vector, or opposite ones.
+fn with_pegs_joined(take targets: Directions, goal: Goal) -> Directions {
+  pegs = goal.aims.filter(aim => aim.risk == 0.0 and aim.terms.size == 2)
+  for peg in pegs.sorted_by(aim => aim.terms[0].row) {
+    (first, second) = (peg.terms[0], peg.terms[1])
+    sign = -(first.weight.sign() * second.weight.sign())
+    targets.vectors[second.row] = targets.vectors[first.row].map(loading => sign * loading)
+  }
+
+  targets
 }
 
 fn finest(targets: Directions) -> Directions {

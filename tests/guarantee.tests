@@ -175,3 +175,16 @@ test "samples that can be kept without a guarantee can be kept with one" (
     guarantee: Guarantee { share: 0.001, floor: 0.001 },
   })
 }
+
+// In each table, two series differ by too little for Cholesky's method to see, and yet by enough to
+// spoil the sample. Both were refused.
+test "samples are kept beside two series that are all but equal" {
+  (first, second, between, amount, risk) = each(
+    (0.9996404411165257, 0.99964044083455, 1.0, -1e6, 0.01),
+    (0.999999999999998, -0.15614083349217034, -0.1561408541036371, 1e6, 3.3464370492357804e-9),
+  )
+  rows: List<List<F64>> = [[1.0, first, second], [first, 1.0, between], [second, between, 1.0]]
+  pair = Exposure { name: "pair", amounts: [("c", 1e6), ("b", amount)] }
+  guarantee = Guarantee { share: 0.001, floor: 0.001 }
+  _ = round_trip(["a", "b", "c"], rows, [pair], Tolerance { risk, correlation: 0.1, guarantee })
+}
