@@ -127,14 +127,22 @@ pub spec fn PackedTable.whole_entry(self, row: Int, column: Int) -> Int {
   if row == column { unit_squared } else { a.product(b) }
 }
 
+// The same, for code that can't afford to round.
+internal fn PackedTable.scaled_entry(self, row: Size, column: Size) -> Int {
+  require row < @size(), column < @size()
+
+  claim result == @whole_entry(row, column)
+
+  if row == column { unit_squared } else { @vectors[row].dot(@vectors[column]) }
+}
+
 pub fn PackedTable.entry(self, row: Size, column: Size) -> F64 {
   require row < @size(), column < @size()
 
   // Neither step rounds, since the number is at most 2^52 and the divisor is a power of two.
   claim identical(result, F64(@whole_entry(row, column)) / F64(unit_squared))
 
-  whole = if row == column { unit_squared } else { @vectors[row].dot(@vectors[column]) }
-  F64(whole) / F64(unit_squared)
+  F64(@scaled_entry(row, column)) / F64(unit_squared)
 }
 
 // Returns none if the table lacks either series.

@@ -1,0 +1,77 @@
+// A table whose entries have a fixed number of decimals. Each is a whole number of steps, where a
+// step is 1 in the last decimal.
+
+import ./packed { PackedTable, unit_squared }
+
+pub type Places = Int where 1 <= it <= 9
+pub type Steps = Int where -1_000_000_000 <= it <= 1_000_000_000
+
+// The number of steps in a correlation of 1.
+pub table steps_in_one(places: Places) -> Steps {
+  1 => 10
+  2 => 100
+  3 => 1_000
+  4 => 10_000
+  5 => 100_000
+  6 => 1_000_000
+  7 => 10_000_000
+  8 => 100_000_000
+  9 => 1_000_000_000
+}
+
+// Only the entries below the diagonal are kept, so it's symmetric and has ones on its diagonal.
+pub type DecimalTable { pub readonly places: Places, pub readonly below: List<List<Steps>> }
+  claim every row, entries in @below { entries.size == row }
+
+// `entry` gives the entries below the diagonal.
+pub fn DecimalTable.new(
+  size: Size,
+  places: Places,
+  entry: fn(Size, Size) -> Steps,
+) -> DecimalTable {
+  below = List.filled_by(size, row => List.filled_by(row, column => entry(row, column)))
+  DecimalTable { places, below }
+}
+
+// Rounds each entry separately, with ties going away from 0. The result may be an impossible table.
+pub fn DecimalTable.nearest(restored: PackedTable, places: Places) -> DecimalTable {
+  DecimalTable.new(restored.size(), places, (row, column) => {
+    nearest_steps(restored.scaled_entry(row, column), steps_in_one(places))
+  })
+}
+
+fn nearest_steps(scaled: Int, one: Steps) -> Steps {
+  steps = (i128(scaled.abs()) * one + unit_squared / 2) / unit_squared
+  Steps(if scaled < 0 { -steps } else { steps })
+}
+
+pub fn DecimalTable.size(self) -> Size { @below.size }
+
+pub fn DecimalTable.one(self) -> Steps { steps_in_one(@places) }
+
+pub fn DecimalTable.entry(self, row: Size, column: Size) -> Steps {
+  require row < @size(), column < @size()
+
+  if row == column { @one() } else { @below[max(row, column)][min(row, column)] }
+}
+
+// Returns the most by which an entry differs from its restored correlation. It's rounded up to a
+// whole number of 1 / unit_squared, so it also holds for a reader who works in floats.
+pub fn DecimalTable.distance_from(self, restored: PackedTable) -> F64 {
+  require restored.size() == @size()
+
+  var most = 0
+  for row in 0..@size() {
+    for column in 0..row {
+      most = max(most, gap(@entry(row, column), @one(), restored.scaled_entry(row, column)))
+    }
+  }
+
+  F64(most) / F64(unit_squared)
+}
+
+// How far an entry is from a scaled one, in units of 1 / unit_squared, and rounded up.
+fn gap(steps: Steps, one: Steps, scaled: Int) -> Int {
+  apart = (i128(steps) * unit_squared - i128(scaled) * one).abs()
+  Int((apart + one - 1) / one)
+}
