@@ -55,6 +55,12 @@ pub fn DecimalTable.entry(self, row: Size, column: Size) -> Steps {
   if row == column { @one() } else { @below[max(row, column)][min(row, column)] }
 }
 
+pub fn DecimalTable.set(edit self, row: Size, column: Size, steps: Steps) {
+  require column < row < @size()
+
+  @below[row][column] = steps
+}
+
 // Returns the most by which an entry differs from its restored correlation. It's rounded up to a
 // whole number of 1 / unit_squared, so it also holds for a reader who works in floats.
 pub fn DecimalTable.distance_from(self, restored: PackedTable) -> F64 {

@@ -7,11 +7,6 @@ fn triple(places: Places, ab: Steps, ac: Steps, bc: Steps) -> DecimalTable {
   DecimalTable.new(3, places, (row, column) => [ab, ac, bc][row + column - 1])
 }
 
-fn is_exactly_valid(rounded: DecimalTable) -> Bool {
-  size = rounded.size()
-  exact.is_valid(List.filled_by(size, i => List.filled_by(size, j => Int(rounded.entry(i, j)))))
-}
-
 test "every table of three series with one decimal" {
   for ab in -10..=10 {
     for ac in -10..=10 {
@@ -61,5 +56,5 @@ test "a table with perfect hedges is valid, and nudging it is judged exactly" (
     (hedged.entry(i, j) + nudge).clamp(-one, one)
   })
 
-  expect is_valid(nudged) == is_exactly_valid(nudged)
+  expect is_valid(nudged) == exact.is_valid(exact.rows_of(nudged))
 }

@@ -1,6 +1,11 @@
 // Whether a table of whole numbers is valid, worked out slowly with no rounding at all.
 
 import big { Integer }
+import ../decimals { DecimalTable }
+
+pub fn rows_of(rounded: DecimalTable) -> List<List<Int>> {
+  List.filled_by(rounded.size(), i => List.filled_by(rounded.size(), j => Int(rounded.entry(i, j))))
+}
 
 // Each series is eliminated in turn (Bareiss's method). What's left of its variance mustn't be
 // negative, and if nothing is left, it can't be correlated with what's left of any other.

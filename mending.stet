@@ -1,0 +1,139 @@
+// Finds a valid table of decimals near a restored table.
+//
+// Rounding each entry separately can give a close hedge a negative variance. Then some entries have
+// to be further off than their nearest decimals. Finding the best choice is a hard problem, so this
+// searches for a good one, and validity.stet decides what's valid. All distances are in steps.
+
+import math
+import ./decimals { DecimalTable, Places, steps_in_one }
+import ./limits { Matrix }
+import ./packed { PackedTable }
+import ./validity
+
+// Each round of a search costs the cube of the number of series, and more of them gain little.
+const rounds = 64
+
+// In one round, the hardest push moves an entry by this share of its reach. More would overshoot.
+const stride = 0.25
+
+// Returns the nearest decimals if they're a valid table, and otherwise a valid one near them.
+pub fn valid_near(restored: PackedTable, places: Places) -> DecimalTable {
+  nearest = DecimalTable.nearest(restored, places)
+  if validity.is_valid(nearest) { return nearest }
+
+  one = F64(nearest.one())
+  aims = List.filled_by(restored.size(), i => List.filled_by(i, j => restored.entry(i, j) * one))
+  fallback = shrunk(aims, places)
+  found = pushed(nearest, aims, fallback.distance_from(restored) * one) else fallback
+  put_back(found, nearest)
+}
+
+fn round_each(size: Size, places: Places, steps: fn(Size, Size) -> F64) -> DecimalTable {
+  DecimalTable.new(size, places, (i, j) => steps(i, j).round().to_int() else panic("it's finite"))
+}
+
+// Shrinking every correlation gives each series some variation of its own, until there's more of
+// that than rounding can take away. It can't fail, as it would end with unrelated series.
+fn shrunk(aims: Matrix, places: Places) -> DecimalTable {
+  var loss = 0.25
+  loop {
+    share = max(1.0 - loss / F64(steps_in_one(places)), 0.0)
+    candidate = round_each(aims.size, places, (i, j) => share * aims[i][j])
+    if validity.is_valid(candidate) { return candidate }
+    loss *= 1.25
+  }
+}
+
+// Pushes the entries the way that raises the lowest variances, and lets them reach a little further
+// from their aims in each round. Small pushes add up until they change how an entry is rounded.
+// Returns none if the reach grows to `limit` first.
+fn pushed(nearest: DecimalTable, aims: Matrix, limit: F64) -> DecimalTable? {
+  one = F64(nearest.one())
+  var candidate = nearest, unrounded = copy aims, lift = 1.0
+  for round in 0..rounds {
+    reach = 0.5 * (2.0 * limit).pow(F64(round + 1) / F64(rounds + 1))
+    pushes = pushes_on(candidate, edit lift)
+
+    // Only the entries that have room to move set the pace.
+    var hardest = 0.0
+    for i, entries in candidate.below {
+      for j, entry in entries {
+        next = F64(entry) + 1.0.copysign(pushes[i][j])
+        if (next - aims[i][j]).abs() <= reach { hardest = max(hardest, pushes[i][j].abs()) }
+      }
+    }
+
+    if hardest == 0.0 { continue }
+    for i, edit entries in unrounded {
+      for j, edit entry in entries {
+        // Anything between these is rounded to a correlation that's within reach.
+        low = max((aims[i][j] - reach).ceil(), -one) - 0.49
+        high = min((aims[i][j] + reach).floor(), one) + 0.49
+        entry = (entry + stride * reach * (pushes[i][j] / hardest)).clamp(low, high)
+      }
+    }
+
+    candidate = round_each(aims.size, nearest.places, (i, j) => unrounded[i][j])
+    if validity.is_valid(candidate) { return candidate }
+  }
+
+  none
+}
+
+// Puts entries back to their nearest decimals where the table stays valid. Those that do the least
+// good go first, in batches that are halved whenever one is refused.
+fn put_back(take found: DecimalTable, nearest: DecimalTable) -> DecimalTable {
+  var best = found, lift = 1.0, moved = List<(Size, Size)>()
+  for i, entries in nearest.below {
+    for j, entry in entries {
+      if best.entry(i, j) != entry { moved.push((i, j)) }
+    }
+  }
+
+  pushes = pushes_on(best, edit lift)
+  moved.sort_by(((i, j)) => pushes[i][j] * F64(best.entry(i, j) - nearest.entry(i, j)))
+
+  var done = 0, batch = moved.size
+  for _ in 0..rounds {
+    if done == moved.size { break }
+
+    entries = moved[done..].first_items(batch)
+    var candidate = copy best
+    for (i, j) in entries { candidate.set(i, j, nearest.entry(i, j)) }
+    is_valid = validity.is_valid(candidate)
+    if is_valid { best = candidate }
+    if is_valid or batch == 1 { done += entries.size } else { batch /= 2 }
+  }
+
+  best
+}
+
+// Says how much raising each entry below the diagonal would raise the lowest variances. That's the
+// table's inverse, once its diagonal is lifted by a few times what it lacks. `lift` is a
+// guess at that, which is corrected for the next call.
+fn pushes_on(candidate: DecimalTable, edit lift: F64) -> Matrix {
+  while lift > 0.01 and validity.root(candidate, lift / 2.0) is not none { lift /= 2.0 }
+  loop {
+    is_enough = validity.root(candidate, lift) is not none
+    if is_enough and validity.root(candidate, 2.0 * lift) is some(lower) { return inverse(lower) }
+    lift *= 2.0
+  }
+}
+
+// Takes a matrix's root, and returns what's below the diagonal of the matrix's inverse.
+simd fn inverse(lower: Matrix) -> Matrix {
+  // These are the columns of the root's inverse.
+  columns = List.filled_by(lower.size, j => {
+    var column = List.filled(lower.size, 0.0)
+    column[j] = 1.0 / lower[j][j]
+    for i in j + 1..lower.size {
+      column[i] = -math.dot(lower[i][j..i], column[j..i]) / lower[i][i]
+    }
+
+    column
+  })
+
+  List.filled_by(lower.size, i => {
+    List.filled_by(i, j => math.dot(columns[i][i..], columns[j][i..]))
+  })
+}
