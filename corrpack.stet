@@ -4,6 +4,7 @@
 pub module
 
 import ./archive
+import ./csv_text
 import ./encoder
 import ./exposure
 import ./goal { Goal }
@@ -15,6 +16,7 @@ import ./packed
 import ./problem
 import ./tolerance
 
+pub type CsvTable = csv_text.CsvTable
 pub type DecodeError = archive.DecodeError
 pub type Exposure = exposure.Exposure
 pub type Guarantee = guarantee.Guarantee
@@ -151,4 +153,11 @@ pub fn needs_yesterday(bytes: [u8]) -> Bool fails DecodeError { archive.needs_ye
 pub fn verify(restored: PackedTable, source: Table, exposures: [Exposure], limits: Tolerance)
     fails Problem {
   tolerance.verify(restored, source, exposures, limits)
+}
+
+// Writes a restored table as comma-separated text, with 1 to 9 decimals. Each entry is rounded to
+// the nearest, unless that would give some exposure a negative variance. Then entries are moved
+// until it doesn't. Either way, the footnote says how far off they are.
+pub fn to_csv(restored: PackedTable, decimals: Int) -> CsvTable fails Problem {
+  CsvTable.of(restored, decimals)
 }

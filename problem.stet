@@ -15,6 +15,7 @@ pub type Problem =
   | correlation_missed(Text, Text)
   | guarantee_missed
   | no_guarantee
+  | bad_decimals
 
 Problem is Shown {
   fn text(self) -> Text {
@@ -33,6 +34,7 @@ Problem is Shown {
       :correlation_missed(a, b) => "the correlation of {a} with {b} isn't within the tolerance"
       :guarantee_missed => "the risk of every exposure can't be shown to be within the guarantee"
       :no_guarantee => "the table has no guarantee, so it can't say where an original risk lay"
+      :bad_decimals => "the number of decimals has to be from 1 to 9"
     }
   }
 }

@@ -7,6 +7,7 @@
 import codec
 import corrpack { PackedTable, decode, needs_yesterday }
 import sha256
+import ./text
 
 const files = embed "version_1/"
 
@@ -31,6 +32,7 @@ fn expect_chain(days: [Day]) {
     restored = decode(bytes, restored)
     expect digest(restored) == day.digest
     expect restored.guarantee() is none
+    text.expect_promises(restored, 2)
   }
 }
 

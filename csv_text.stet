@@ -1,0 +1,45 @@
+// Writes a restored table as comma-separated text, for a spreadsheet.
+
+import ./decimals { DecimalTable, Places, Steps, steps_in_one }
+import ./mending
+import ./packed { PackedTable }
+import ./problem { Problem }
+
+// The footnote is the most by which an entry in the text differs from its restored correlation.
+pub data CsvTable { text: Text, footnote: F64 }
+
+pub fn CsvTable.of(restored: PackedTable, decimal_count: Int) -> CsvTable fails Problem {
+  places = Places.of(decimal_count) else fail :bad_decimals
+  rounded = mending.valid_near(restored, places)
+  CsvTable { text: lines(restored.names(), rounded), footnote: rounded.distance_from(restored) }
+}
+
+fn lines(names: [Text], rounded: DecimalTable) -> Text {
+  require names.size == rounded.size()
+
+  var text = "series"
+  for name in names { text.add(",{field(name)}") }
+  text.add("\n")
+  for row, name in names {
+    text.add(field(name))
+    for column in 0..names.size {
+      text.add(",{number(rounded.entry(row, column), rounded.places)}")
+    }
+
+    text.add("\n")
+  }
+
+  text
+}
+
+// The csv package would also quote a name that starts with a byte-order mark.
+fn field(name: Str) -> Text {
+  needs_quotes = name.bytes.any(byte => byte is ',' | '"' | '\r' | '\n')
+  if needs_quotes { "\"{name.replace("\"", "\"\"")}\"" } else { name }
+}
+
+fn number(steps: Steps, places: Places) -> Text {
+  sign = if steps < 0 { "-" } else { "" }
+  one = steps_in_one(places)
+  "{sign}{steps.abs() / one}.{(steps.abs() % one).zero_pad(places)}"
+}
