@@ -13,8 +13,8 @@ import ./validity
 // Each round of a search costs the cube of the number of series, and more of them gain little.
 const rounds = 64
 
-// In one round, the hardest push moves an entry by this share of its reach. More would overshoot.
-const stride = 0.25
+// In one round, the hardest push moves an entry by this much. More would overshoot.
+const stride = 0.5
 
 // Returns the nearest decimals if they're a valid table, and otherwise a valid one near them.
 pub fn valid_near(restored: PackedTable, places: Places) -> DecimalTable {
@@ -52,7 +52,7 @@ fn pushed(nearest: DecimalTable, aims: Matrix, limit: F64) -> DecimalTable? {
   var candidate = nearest, unrounded = copy aims, lift = 1.0
   for round in 0..rounds {
     reach = 0.5 * (2.0 * limit).pow(F64(round + 1) / F64(rounds + 1))
-    pushes = pushes_on(candidate, edit lift)
+    pushes = pushes_from(lifted_inverse(candidate, edit lift))
 
     // Only the entries that have room to move set the pace.
     var hardest = 0.0
@@ -69,7 +69,7 @@ fn pushed(nearest: DecimalTable, aims: Matrix, limit: F64) -> DecimalTable? {
         // Anything between these is rounded to a correlation that's within reach.
         low = max((aims[i][j] - reach).ceil(), -one) - 0.49
         high = min((aims[i][j] + reach).floor(), one) + 0.49
-        entry = (entry + stride * reach * (pushes[i][j] / hardest)).clamp(low, high)
+        entry = (entry + stride * pushes[i][j] / hardest).clamp(low, high)
       }
     }
 
@@ -78,6 +78,15 @@ fn pushed(nearest: DecimalTable, aims: Matrix, limit: F64) -> DecimalTable? {
   }
 
   none
+}
+
+// A step in one entry multiplies the determinant by (1 ± slope)² less the product of two entries
+// on the inverse's diagonal. Unless that's above 1 it's only noise, so the entry isn't pushed.
+fn pushes_from(slopes: Matrix) -> Matrix {
+  List.filled_by(slopes.size, i => List.filled_by(i, j => {
+    least = (1.0 + slopes[i][i] * slopes[j][j]).sqrt() - 1.0
+    max(slopes[i][j].abs() - least, 0.0).copysign(slopes[i][j])
+  }))
 }
 
 // Puts entries back to their nearest decimals where the table stays valid. Those that do the least
@@ -90,8 +99,8 @@ fn put_back(take found: DecimalTable, nearest: DecimalTable) -> DecimalTable {
     }
   }
 
-  pushes = pushes_on(best, edit lift)
-  moved.sort_by(((i, j)) => pushes[i][j] * F64(best.entry(i, j) - nearest.entry(i, j)))
+  slopes = lifted_inverse(best, edit lift)
+  moved.sort_by(((i, j)) => slopes[i][j] * F64(best.entry(i, j) - nearest.entry(i, j)))
 
   var done = 0, batch = moved.size
   for _ in 0..rounds {
@@ -108,10 +117,10 @@ fn put_back(take found: DecimalTable, nearest: DecimalTable) -> DecimalTable {
   best
 }
 
-// Says how much raising each entry below the diagonal would raise the lowest variances. That's the
-// table's inverse, once its diagonal is lifted by a few times what it lacks. `lift` is a
-// guess at that, which is corrected for the next call.
-fn pushes_on(candidate: DecimalTable, edit lift: F64) -> Matrix {
+// Returns the lower triangle of the table's inverse, once its diagonal is lifted by a few times
+// what it lacks. That says how fast raising each entry raises the determinant, and so above all the
+// lowest variances. `lift` is a guess at what it lacks, which is corrected for the next call.
+fn lifted_inverse(candidate: DecimalTable, edit lift: F64) -> Matrix {
   while lift > 0.01 and validity.root(candidate, lift / 2.0) is not none { lift /= 2.0 }
   loop {
     is_enough = validity.root(candidate, lift) is not none
@@ -120,7 +129,7 @@ fn pushes_on(candidate: DecimalTable, edit lift: F64) -> Matrix {
   }
 }
 
-// Takes a matrix's root, and returns what's below the diagonal of the matrix's inverse.
+// Takes a matrix's root, and returns the lower triangle of the matrix's inverse.
 simd fn inverse(lower: Matrix) -> Matrix {
   // These are the columns of the root's inverse.
   columns = List.filled_by(lower.size, j => {
@@ -134,6 +143,6 @@ simd fn inverse(lower: Matrix) -> Matrix {
   })
 
   List.filled_by(lower.size, i => {
-    List.filled_by(i, j => math.dot(columns[i][i..], columns[j][i..]))
+    List.filled_by(i + 1, j => math.dot(columns[i][i..], columns[j][i..]))
   })
 }

@@ -67,3 +67,12 @@ test "a market with close hedges stays close" {
   expect is_exactly_valid(found)
   expect found.distance_from(restored) <= most
 }
+
+// Here most entries are no help, and pushing them all would do no better than shrinking's 0.27.
+test "a market stays near with one decimal" {
+  market = Market.new(60)
+  restored = restore(market.names, market.rows(), 0.02)
+  found = valid_near(restored, 1)
+  expect is_exactly_valid(found)
+  expect found.distance_from(restored) <= 0.18
+}
