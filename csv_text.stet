@@ -2,13 +2,22 @@
 
 import ./decimals { DecimalTable, Places, Steps, steps_in_one }
 import ./mending
-import ./packed { PackedTable }
+import ./packed { PackedTable, unit_squared }
 import ./problem { Problem }
 
 // The footnote is the most by which an entry in the text differs from its restored correlation.
 pub data CsvTable { text: Text, footnote: F64 }
 
 pub fn CsvTable.of(restored: PackedTable, decimal_count: Int) -> CsvTable fails Problem {
+  claim succeeds == (1 <= decimal_count <= 9)
+
+  // The text and the footnote are both about the one table that passed the check.
+  claim if succeeds {
+    shown = mending.valid_near(restored, Places(decimal_count))
+    result.text == lines(restored.names(), shown)
+      and identical(result.footnote, F64(shown.scaled_distance_from(restored)) / F64(unit_squared))
+  }
+
   places = Places.of(decimal_count) else fail :bad_decimals
   rounded = mending.valid_near(restored, places)
   CsvTable { text: lines(restored.names(), rounded), footnote: rounded.distance_from(restored) }

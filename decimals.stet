@@ -35,12 +35,33 @@ pub fn DecimalTable.new(
 
 // Rounds each entry separately, with ties going away from 0. The result may be an impossible table.
 pub fn DecimalTable.nearest(restored: PackedTable, places: Places) -> DecimalTable {
+  claim result.size() == restored.size() and result.places == places
+  claim every row in 0..restored.size() {
+    every column in 0..row {
+      is_nearest(result.entry(row, column), result.one(), restored.whole_entry(row, column))
+    }
+  }
+
   DecimalTable.new(restored.size(), places, (row, column) => {
     nearest_steps(restored.scaled_entry(row, column), steps_in_one(places))
   })
 }
 
+// How far steps / one is above scaled / unit_squared, times both denominators.
+pub spec fn excess(steps: Int, one: Int, scaled: Int) -> Int { steps * unit_squared - scaled * one }
+
+// It's under half a step away, or just half a step further from 0.
+pub spec fn is_nearest(steps: Int, one: Int, scaled: Int) -> Bool {
+  twice = 2 * excess(steps, one, scaled)
+  -unit_squared < twice < unit_squared
+    or twice == if scaled < 0 { -unit_squared } else { unit_squared }
+}
+
 fn nearest_steps(scaled: Int, one: Steps) -> Steps {
+  require one > 0
+
+  claim is_nearest(result, one, scaled)
+
   steps = (i128(scaled.abs()) * one + unit_squared / 2) / unit_squared
   Steps(if scaled < 0 { -steps } else { steps })
 }
@@ -55,6 +76,13 @@ pub fn DecimalTable.entry(self, row: Size, column: Size) -> Steps {
   if row == column { @one() } else { @below[max(row, column)][min(row, column)] }
 }
 
+pub proof fn is_symmetric_with_ones(rounded: DecimalTable, row: Size, column: Size) {
+  require row < rounded.size(), column < rounded.size()
+
+  claim rounded.entry(row, column) == rounded.entry(column, row)
+  claim rounded.entry(row, row) == rounded.one()
+}
+
 pub fn DecimalTable.set(edit self, row: Size, column: Size, steps: Steps) {
   require column < row < @size()
 
@@ -66,18 +94,60 @@ pub fn DecimalTable.set(edit self, row: Size, column: Size, steps: Steps) {
 pub fn DecimalTable.distance_from(self, restored: PackedTable) -> F64 {
   require restored.size() == @size()
 
+  // Neither step rounds, since the number is at most 2^53 and the divisor is a power of two.
+  F64(@scaled_distance_from(restored)) / F64(unit_squared)
+}
+
+// Whether an entry is within distance / unit_squared of its restored correlation.
+pub spec fn DecimalTable.is_within(
+  self,
+  restored: PackedTable,
+  row: Int,
+  column: Int,
+  distance: Int,
+) -> Bool {
+  require restored.size() == @size(), 0 <= row < @size(), 0 <= column < @size()
+
+  apart = excess(@entry(row, column), @one(), restored.whole_entry(row, column))
+  -distance * @one() <= apart <= distance * @one()
+}
+
+pub fn DecimalTable.scaled_distance_from(self, restored: PackedTable) -> Int {
+  require restored.size() == @size()
+
+  claim result >= 0
+  claim every row in 0..@size() {
+    every column in 0..@size() { @is_within(restored, row, column, result) }
+  }
+
   var most = 0
   for row in 0..@size() {
-    for column in 0..row {
+    invariant most >= 0
+    invariant every i in 0..row {
+      every j in 0..@size() { @is_within(restored, i, j, most) }
+    }
+
+    for column in 0..@size() {
+      invariant most >= 0
+      invariant every i in 0..row {
+        every j in 0..@size() { @is_within(restored, i, j, most) }
+      }
+
+      invariant every j in 0..column { @is_within(restored, row, j, most) }
+
       most = max(most, gap(@entry(row, column), @one(), restored.scaled_entry(row, column)))
     }
   }
 
-  F64(most) / F64(unit_squared)
+  most
 }
 
 // How far an entry is from a scaled one, in units of 1 / unit_squared, and rounded up.
 fn gap(steps: Steps, one: Steps, scaled: Int) -> Int {
+  require one > 0
+
+  claim -result * one <= excess(steps, one, scaled) <= result * one
+
   apart = (i128(steps) * unit_squared - i128(scaled) * one).abs()
   Int((apart + one - 1) / one)
 }

@@ -18,6 +18,12 @@ const stride = 0.5
 
 // Returns the nearest decimals if they're a valid table, and otherwise a valid one near them.
 pub fn valid_near(restored: PackedTable, places: Places) -> DecimalTable {
+  claim validity.is_valid(result)
+  claim result.size() == restored.size() and result.places == places
+  claim if validity.is_valid(DecimalTable.nearest(restored, places)) {
+    identical(result, DecimalTable.nearest(restored, places))
+  }
+
   nearest = DecimalTable.nearest(restored, places)
   if validity.is_valid(nearest) { return nearest }
 
@@ -35,6 +41,8 @@ fn round_each(size: Size, places: Places, steps: fn(Size, Size) -> F64) -> Decim
 // Shrinking every correlation gives each series some variation of its own, until there's more of
 // that than rounding can take away. It can't fail, as it would end with unrelated series.
 fn shrunk(aims: Matrix, places: Places) -> DecimalTable {
+  claim validity.is_valid(result) and result.size() == aims.size and result.places == places
+
   var loss = 0.25
   loop {
     share = max(1.0 - loss / F64(steps_in_one(places)), 0.0)
@@ -48,6 +56,10 @@ fn shrunk(aims: Matrix, places: Places) -> DecimalTable {
 // from their aims in each round. Small pushes add up until they change how an entry is rounded.
 // Returns none if the reach grows to `limit` first.
 fn pushed(nearest: DecimalTable, aims: Matrix, limit: F64) -> DecimalTable? {
+  claim if result is some(found) {
+    validity.is_valid(found) and found.size() == aims.size and found.places == nearest.places
+  }
+
   one = F64(nearest.one())
   var candidate = nearest, unrounded = copy aims, lift = 1.0
   for round in 0..rounds {
@@ -92,6 +104,12 @@ fn pushes_from(slopes: Matrix) -> Matrix {
 // Puts entries back to their nearest decimals where the table stays valid. Those that do the least
 // good go first, in batches that are halved whenever one is refused.
 fn put_back(take found: DecimalTable, nearest: DecimalTable) -> DecimalTable {
+  proved require validity.is_valid(found)
+
+  claim validity.is_valid(result)
+    and result.size() == found.size()
+    and result.places == found.places
+
   var best = found, lift = 1.0, moved = List<(Size, Size)>()
   for i, entries in nearest.below {
     for j, entry in entries {
@@ -104,6 +122,10 @@ fn put_back(take found: DecimalTable, nearest: DecimalTable) -> DecimalTable {
 
   var done = 0, batch = moved.size
   for _ in 0..rounds {
+    invariant validity.is_valid(best)
+      and best.size() == (old found).size()
+      and best.places == (old found).places
+
     if done == moved.size { break }
 
     entries = moved[done..].first_items(batch)
