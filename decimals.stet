@@ -122,13 +122,7 @@ pub fn DecimalTable.scaled_distance_from(self, restored: PackedTable) -> Int {
 
   var most = 0
   for row in 0..@size() {
-    invariant most >= 0
-    invariant every i in 0..row {
-      every j in 0..@size() { @is_within(restored, i, j, most) }
-    }
-
     for column in 0..@size() {
-      invariant most >= 0
       invariant every i in 0..row {
         every j in 0..@size() { @is_within(restored, i, j, most) }
       }

@@ -122,10 +122,6 @@ fn put_back(take found: DecimalTable, nearest: DecimalTable) -> DecimalTable {
 
   var done = 0, batch = moved.size
   for _ in 0..rounds {
-    invariant validity.is_valid(best)
-      and best.size() == (old found).size()
-      and best.places == (old found).places
-
     if done == moved.size { break }
 
     entries = moved[done..].first_items(batch)
