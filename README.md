@@ -33,6 +33,7 @@ On the next day, pass `encoded.restored` as the last argument of `encode`, and l
 | `decode(bytes, yesterday)` | Returns a `PackedTable`, or fails with a `DecodeError`. |
 | `needs_yesterday(bytes)` | Says whether the bytes build on an earlier table. |
 | `verify(restored, table, exposures, tolerance)` | Fails unless `restored` is within tolerance. Use it to try other exposures, or another guarantee. |
+| `to_csv(restored, decimals)` | Returns comma-separated `text` and its `footnote`, or fails with `:bad_decimals`. |
 | `restored.risk(exposure)`, `risk_by_row(amounts)` | Returns a standard deviation, straight from the vectors. |
 | `restored.guarantee()` | Returns the `Guarantee` that the table was encoded with, or none. |
 | `restored.risk_range(exposure)`, `risk_range_by_row(amounts)` | Returns the `low` and `high` between which the original risk lay, or fails with `:no_guarantee`. |
@@ -74,6 +75,39 @@ With restored risk r and size z, a range runs from the smaller of r / (1 + share
 - `verify` checks the guarantee in the tolerance that you give it, and not the stored one. It's cautious, so it may refuse a table that meets it, above all near the limit or with a large share.
 - Guaranteed bytes are in version 2 of the format, which earlier versions of this package refuse. Other bytes are still in version 1.
 
+## Text for a spreadsheet
+`to_csv` writes any restored table with 1 to 9 decimals.
+
+```stet
+written = corrpack.to_csv(restored, 2)
+Console.print("{written.text}No entry is off by more than {written.footnote}")
+```
+
+If the first example's table was encoded with a `correlation` of 1e-6, its text is:
+
+```
+series,brent,bunker,euro
+brent,1.00,0.94,0.24
+bunker,0.94,1.00,0.22
+euro,0.24,0.22,1.00
+```
+
+- Every line ends with a line feed. A name that holds a comma, a double quote, a carriage return or a line feed is quoted, and its own quotes are doubled. Other names are written as they are, so a spreadsheet may run one that starts with `=` as a formula.
+- Each entry is rounded to the nearest, with a tie going away from zero, and a zero has no sign.
+- **The text never gives a negative variance.** Where the nearest entries would, some are moved until it doesn't. So 0.996, 0.9 and 0.86 are written as 0.99, 0.90 and 0.86. The search finds a close table, though not always the closest. A spreadsheet's own rounding can still put a perfect hedge's variance a hair below 0.
+- `footnote` is the most by which an entry differs from its restored correlation. It's half of the last decimal or less, unless entries had to be moved. **If it's too large, ask for more decimals.** Round it up if you shorten it.
+- The tolerance and any guarantee apply before this rounding, and not to the text. A close hedge's risk can move a lot with two decimals.
+
+The more series and close hedges a table has, the more decimals it needs. These are the footnotes for the made-up market below, at 1% and 0.1:
+
+| Series | 1 decimal | 2 decimals | 4 decimals | With a guarantee: 2 decimals | 4 decimals |
+|-:|-:|-:|-:|-:|-:|
+| 60 | 0.13 | 0.005 | 0.00005 | 0.005 | 0.00005 |
+| 200 | 0.78 | 0.005 | 0.00005 | 0.0061 | 0.00005 |
+| 1,000 | 0.92 | 0.0054 | 0.00005 | 0.045 | 0.00023 |
+
+Writing 200 series takes about 5 ms, and 1,000 under half a second. If entries have to be moved, it takes about 0.15 s and 20 s. The slowest that was tried took 75 s, for 1,000 series with only three factors, at 9 decimals.
+
 ## Size and speed
 These are from bench/main.stet, on one core, for a made-up market with a 250-day window and 60 sample exposures. Real tables will differ.
 
@@ -113,6 +147,9 @@ An impossible table with a tight tolerance is slower and larger, as it may need 
 - A range is given just when the table has a guarantee and the exposure has a risk.
 - In exact arithmetic, an exposure meets a guarantee if the two margins in margins.stet aren't negative, and the formulas for a range then hold its original risk. That's about the algebra, and not the code.
 - A decoded table has just the guarantee in its own bytes, whatever yesterday's had.
+- `to_csv` refuses just the counts of decimals outside 1 to 9.
+- The numbers that it goes on to write are symmetric, with ones on the diagonal, and none is further from its restored correlation than the footnote says. The footnote is a whole number divided by 2^52, which an F64 is again taken to hold exactly.
+- Those numbers are the nearest ones, with ties away from zero, whenever those pass the check below.
 - No bytes can make `decode` panic, short of running out of memory.
 
 **Checked on every call** of `encode`, with a proof that the check can't be skipped:
@@ -121,7 +158,13 @@ An impossible table with a tight tolerance is slower and larger, as it may need 
 - Each sample's risk has moved by no more than its share or the floor, as the two `risk` methods work it out.
 - The table has exactly the guarantee that was asked for, or none, and has passed the same check of it that `verify` makes. That check tries no exposures. It writes each margin as a sum of squares, by Cholesky's method, which covers them all.
 
+**Checked on every call** of `to_csv`, with a proof that the check can't be skipped:
+- The numbers that it writes give no exposure a negative variance.
+
 **Only tested:**
+- That the text spells those numbers, and that each name heads its own row and column. Tests read it back with another package's reader.
+- That the check of a text's variances is right, which is compared with exact arithmetic. It uses Cholesky's method, holding back four times the bound on its rounding. Perfect hedges are settled by remainders of a 61-bit prime, which could be fooled by accident about once in 10^18 times, and then only by a variance that's too small for floats to tell from 0.
+- That the footnote is no larger than it has to be, that moved entries stay close, and that `to_csv` ends and doesn't panic.
 - That the check of a guarantee is right in floats. It holds back four times the textbook bound on its rounding. Tests hunt for the worst exposure of tables that only just pass, and hold it to the guarantee's own words.
 - That a range's ends follow their formulas, and that encoding with a guarantee succeeds when it should.
 - That both kinds of `risk` are the exposure's standard deviation, which is compared with plain sums over written-out tables, and that `verify` refuses nothing that's within tolerance.
