@@ -95,7 +95,7 @@ euro,0.24,0.22,1.00
 - Every line ends with a line feed. A name that holds a comma, a double quote, a carriage return or a line feed is quoted, and its own quotes are doubled. Other names are written as they are, so a spreadsheet may run one that starts with `=` as a formula.
 - Each entry is rounded to the nearest, with a tie going away from zero, and a zero has no sign.
 - **The text never gives a negative variance.** Where the nearest entries would, some are moved until it doesn't. So 0.996, 0.9 and 0.86 are written as 0.99, 0.90 and 0.86. The search finds a close table, though not always the closest. A spreadsheet's own rounding can still put a perfect hedge's variance a hair below 0.
-- `footnote` is the most by which an entry differs from its restored correlation. It's half of the last decimal or less, unless entries had to be moved. **If it's too large, ask for more decimals.** Round it up if you shorten it.
+- `footnote` is the most by which an entry differs from its restored correlation. It's at most about half of the last decimal, unless entries had to be moved. **If it's too large, ask for more decimals.** Round it up if you shorten it.
 - The tolerance and any guarantee apply before this rounding, and not to the text. A close hedge's risk can move a lot with two decimals.
 
 The more series and close hedges a table has, the more decimals it needs. These are the footnotes for the made-up market below, at 1% and 0.1:
