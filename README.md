@@ -135,39 +135,44 @@ A guarantee costs the cube of the number of series. The slowest valid table that
 An impossible table with a tight tolerance is slower and larger, as it may need a factor for most series. Encoding or refusing one took up to 8 s with 200 series, and up to 5 minutes with 1,000. A refusal takes several searches, to find what's in the way. Close hedges with almost no room can take ten times as long, since a search may then use all of its rounds.
 
 ## How sure it is
-**Proved,** for every packed table:
-- It's exactly symmetric, has exactly 1 on its diagonal and has no entry past ±1. That holds whether you read it by `entry`, `correlation` or `rows()`.
-- In exact arithmetic, its entries give no exposure a negative variance. The proof is about whole numbers of at most 2^52, and each entry is proved to be such a number divided by 2^52. That an F64 holds that quotient exactly is taken as known.
-- The variance that it works out in floats is at least 0, and never a NaN. So any risk that `risk` or `risk_by_row` returns is a finite number of at least 0.
+**Proved,** for every restored table:
+- It's exactly symmetric, has exactly 1 on its diagonal and has no entry past ±1, whether you read it by `entry`, `correlation` or `rows()`.
+- Its entries give no exposure a negative variance, in exact arithmetic.
+- Any risk that `risk` or `risk_by_row` returns is finite and at least 0. That it's the right number is only tested.
 - No two rows have the same name, and `correlation(a, b)` is the entry in the row and column that have those names.
+- It has just the guarantee that's in its own bytes, whatever yesterday's had.
+- It gives a range just when it has a guarantee and `risk` accepts the exposure. The range's ends are only tested.
 
 **Proved,** for every input:
 - `Table.new` accepts exactly the square tables with distinct names whose entries are correlations, to within 1e-6. Each entry is the mean of the two that you gave for its pair of names.
-- Before either kind of `risk` adds anything up, each of the exposure's amounts is on the row of its own name. Those for one name are added, none is lost or counted twice, and all are divided by one scale. An unknown name, or a total that isn't finite, is refused. The sum over those rows is only tested.
-- A range is given just when the table has a guarantee and the exposure has a risk.
-- In exact arithmetic, an exposure meets a guarantee if the two margins in margins.stet aren't negative, and the formulas for a range then hold its original risk. That's about the algebra, and not the code.
-- A decoded table has just the guarantee in its own bytes, whatever yesterday's had.
-- `to_csv` refuses just the counts of decimals outside 1 to 9.
-- The numbers that it goes on to write are symmetric, with ones on the diagonal, and none is further from its restored correlation than the footnote says. The footnote is a whole number divided by 2^52, which an F64 is again taken to hold exactly.
-- Those numbers are the nearest ones, with ties away from zero, whenever those pass the check below.
+- Each of an exposure's amounts is matched to the series that it names, and none is lost or counted twice. An unknown name is refused, and so is a series whose total isn't finite.
 - No bytes can make `decode` panic, short of running out of memory.
+- `to_csv` refuses just the counts of decimals outside 1 to 9.
+- The numbers for the text are symmetric, with ones on the diagonal, and none is further from its restored correlation than the footnote says.
+- They're the nearest decimals, with ties away from zero, whenever those pass the check for negative variances. Otherwise nothing is proved about how close they are.
 
-**Checked on every call** of `encode`, with a proof that the check can't be skipped:
+The proofs about entries and footnotes use whole numbers divided by 2^52, and take it as known that an F64 holds those exactly.
+
+**Checked on every call,** with a proof that the check can't be skipped. If `encode` succeeds:
 - The bytes decode to `restored`, and its names are the original's in the same order.
-- Each correlation is within tolerance of that day's table. proved.stet follows that all the way, from the lists that you gave `Table.new` to `correlation(a, b)` of the decoded bytes.
-- Each sample's risk has moved by no more than its share or the floor, as the two `risk` methods work it out.
-- The table has exactly the guarantee that was asked for, or none, and has passed the same check of it that `verify` makes. That check tries no exposures. It writes each margin as a sum of squares, by Cholesky's method, which covers them all.
+- Each pair of names has a correlation within tolerance of the one that you gave for that day.
+- Each sample's risk has moved by no more than its share or the floor, going by `risk` on the original and on the restored table.
+- The table has exactly the guarantee that you asked for, or none, and has passed the check of it that `verify` makes.
 
-**Checked on every call** of `to_csv`, with a proof that the check can't be skipped:
-- The numbers that it writes give no exposure a negative variance.
+If `to_csv` succeeds:
+- The numbers for the text have passed a check that they give no exposure a negative variance.
 
-**Only tested:**
-- That the text spells those numbers, and that each name heads its own row and column. Tests read it back with another package's reader.
-- That the check of a text's variances is right, which is compared with exact arithmetic. It uses Cholesky's method, holding back four times the bound on its rounding. Perfect hedges are settled by remainders of a 61-bit prime, which could be fooled by accident about once in 10^18 times, and then only by a variance that's too small for floats to tell from 0.
-- That the footnote is no larger than it has to be, that moved entries stay close, and that `to_csv` ends and doesn't panic.
-- That the check of a guarantee is right in floats. It holds back four times the textbook bound on its rounding. Tests hunt for the worst exposure of tables that only just pass, and hold it to the guarantee's own words.
-- That a range's ends follow their formulas, and that encoding with a guarantee succeeds when it should.
-- That both kinds of `risk` are the exposure's standard deviation, which is compared with plain sums over written-out tables, and that `verify` refuses nothing that's within tolerance.
-- That encoding succeeds, ends, doesn't panic, makes small tables, reuses yesterday's vectors and names what's in the way. The rule of 90% is tested on generated tables of 3 to 10 series with up to 12 exposures, including close hedges, and tables that no valid one is any nearer to.
+**The last two checks are themselves only tested.** So it isn't proved that every exposure meets a guarantee, or that the text never gives a negative variance. Each check covers all exposures at once, and leaves four times the room that rounding in floats could need.
+- For a guarantee, the algebra behind the check and the range is proved, but not the code that carries it out. Tests hunt for the worst exposure of tables that only just pass.
+- For the text, tests compare the check with exact arithmetic. A table with a perfect hedge could fool it about once in 10^18 times, and then only by a variance that's too small for floats to tell from 0.
+
+**Also only tested:**
+- That `risk` gives the exposure's standard deviation, on both original and restored tables. Tests compare it with plain sums.
+- That a range's ends follow their formulas, and that `verify` refuses no sample or correlation that's within tolerance.
+- That the text spells its numbers correctly, and that each name heads its own row and column. Tests read it back with another package's reader.
+- That the footnote doesn't overstate how far off the text is, and that `to_csv` ends and doesn't panic.
+- That moved entries stay close. They don't always: REVIEWS.md has a table whose text is ten times further off than it has to be.
+- That encoding succeeds when it should, with a guarantee or without. The rule of 90% is tested on generated tables of 3 to 10 series with up to 12 exposures, including close hedges.
+- That encoding ends, doesn't panic, makes small tables, reuses yesterday's vectors and names what's in the way.
 - That old bytes can still be read. tests/version_1/ holds tables in version 1 of the format, which have to decode to the same names and entries, bit for bit. tests/version_2.tests does the same for a guarantee.
 - That damaged bytes and the wrong yesterday are refused, including damage to the guarantee. That rests on a CRC-32 and a 64-bit fingerprint, which catch accidents and not forgery. Forged bytes can also make `decode` use about 15,000 times their size in memory.
