@@ -1,6 +1,6 @@
 // Rules about several calls, in terms of just what a caller passes in and gets back.
 
-import ./corrpack { Exposure, PackedTable, Table, Tolerance, decode, encode }
+import ./corrpack { Exposure, PackedTable, Table, Tolerance, decode, encode, to_csv }
 import ./packed
 
 // From the caller's lists to the decoded table, each pair of names keeps its own correlation.
@@ -27,5 +27,14 @@ pub proof fn names_keep_their_correlation(
   if Table.new(names, rows) returns source
       and encode(source, exposures, limits, yesterday) returns encoded {
     packed.is_symmetric_with_ones(encoded.restored, i, j)
+  }
+}
+
+// Asking for more decimals never gives a larger footnote.
+pub proof fn more_decimals_are_no_further_off(restored: PackedTable, fewer: Int, more: Int) {
+  require fewer <= more
+
+  claim if to_csv(restored, fewer) returns coarse and to_csv(restored, more) returns fine {
+    fine.footnote <= coarse.footnote
   }
 }
