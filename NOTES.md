@@ -1,8 +1,7 @@
 # Notes
 
 ## Open questions
-- **What should the text hold when rounding each entry gives an impossible table?** Correlations of 0.996, 0.9 and 0.86 are valid, but 1.00, 0.90 and 0.86 give a hedge a negative variance. The team works out risks from the text, so rule 2 is taken to cover it, and to outrank the nearest rounding. In just those tables, entries are moved until the table is valid, and the footnote can then be more than half of the last decimal. The alternatives are to refuse such a table, or to hand out an impossible one.
-- **Should a name that starts with `=`, `+`, `-` or `@` be marked as text?** A spreadsheet may run it as a formula. It's written as it is, as the ticket says.
+There are none.
 
 ## Rules that must always hold
 1. A restored table is exactly symmetric, and has exactly 1 on its diagonal. So is its text.
@@ -16,6 +15,7 @@
 9. Damaged bytes never give me another guarantee.
 10. In the text, each name heads its own row and column, whatever characters it has.
 11. No entry in the text is further from its restored correlation than the footnote says.
+12. Asking for more decimals never gives a larger footnote.
 
 ## Other rules
 - A risk is a standard deviation. An exposure's amounts already include each series' volatility, since a correlation table has none.
@@ -34,5 +34,6 @@
 - Two amounts for one series in an exposure are added. A series that the table lacks is refused, and not skipped.
 - Even when it's given yesterday's table, `encode` may write one that stands alone, if that's smaller or reuse can't meet the tolerance. `decode` ignores yesterday's table for those.
 - Entries in the text are also moved if the nearest ones are too close to impossible to tell. That's when their lowest variance, for an exposure of size 1, isn't 0 but is under about 2e-12 for 60 series, or 5e-10 for 1,000.
+- If the closest text that's found has fewer decimals than were asked for, it's written with zeros for the rest.
 - When entries have to be moved, keeping the footnote small comes before moving few of them. A peg may then be written as less than 1.
 - The footnote is rounded up, by less than 3e-16, so that it's never too small.

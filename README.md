@@ -95,7 +95,7 @@ euro,0.24,0.22,1.00
 - Every line ends with a line feed. A name that holds a comma, a double quote, a carriage return or a line feed is quoted, and its own quotes are doubled. Other names are written as they are, so a spreadsheet may run one that starts with `=` as a formula.
 - Each entry is rounded to the nearest, with a tie going away from zero, and a zero has no sign.
 - **The text never gives a negative variance.** Where the nearest entries would, some are moved until it doesn't. So 0.996, 0.9 and 0.86 are written as 0.99, 0.90 and 0.86. The search finds a close table, though not always the closest. A spreadsheet's own rounding can still put a perfect hedge's variance a hair below 0.
-- `footnote` is the most by which an entry differs from its restored correlation. It's at most about half of the last decimal, unless entries had to be moved. **If it's too large, ask for more decimals.** Round it up if you shorten it.
+- `footnote` is the most by which an entry differs from its restored correlation. It's at most about half of the last decimal, unless entries had to be moved. **If it's too large, ask for more decimals,** which never makes it larger. Round it up if you shorten it.
 - The tolerance and any guarantee apply before this rounding, and not to the text. A close hedge's risk can move a lot with two decimals.
 
 The more series and close hedges a table has, the more decimals it needs. These are the footnotes for the made-up market below, at 1% and 0.1:
@@ -148,8 +148,9 @@ An impossible table with a tight tolerance is slower and larger, as it may need 
 - Each of an exposure's amounts is matched to the series that it names, and none is lost or counted twice. An unknown name is refused, and so is a series whose total isn't finite.
 - No bytes can make `decode` panic, short of running out of memory.
 - `to_csv` refuses just the counts of decimals outside 1 to 9.
-- The numbers for the text are symmetric, with ones on the diagonal, and none is further from its restored correlation than the footnote says.
-- They're the nearest decimals, with ties away from zero, whenever those pass the check for negative variances. Otherwise nothing is proved about how close they are.
+- The numbers for the text are symmetric, with ones on the diagonal, and none is further from its restored correlation than the footnote says. Some entry is that far, but for the footnote's own rounding.
+- Asking for more decimals never gives a larger footnote.
+- The numbers are the nearest decimals, with ties away from zero, whenever those pass the check for negative variances. Otherwise nothing is proved about how close they are.
 
 The proofs about entries and footnotes use whole numbers divided by 2^52, and take it as known that an F64 holds those exactly.
 
@@ -170,7 +171,7 @@ If `to_csv` succeeds:
 - That `risk` gives the exposure's standard deviation, on both original and restored tables. Tests compare it with plain sums.
 - That a range's ends follow their formulas, and that `verify` refuses no sample or correlation that's within tolerance.
 - That the text spells its numbers correctly, and that each name heads its own row and column. Tests read it back with another package's reader.
-- That the footnote doesn't overstate how far off the text is, and that `to_csv` ends and doesn't panic.
+- That `to_csv` ends and doesn't panic.
 - That moved entries stay close. They don't always: REVIEWS.md has a table whose text is ten times further off than it has to be.
 - That encoding succeeds when it should, with a guarantee or without. The rule of 90% is tested on generated tables of 3 to 10 series with up to 12 exposures, including close hedges.
 - That encoding ends, doesn't panic, makes small tables, reuses yesterday's vectors and names what's in the way.

@@ -14,25 +14,30 @@ pub fn CsvTable.of(restored: PackedTable, decimal_count: Int) -> CsvTable fails 
   // The text and the footnote are both about the one table that passed the check.
   claim if succeeds {
     shown = mending.valid_near(restored, Places(decimal_count))
-    result.text == lines(restored.names(), shown)
+    result.text == lines(restored.names(), shown, Places(decimal_count))
       and identical(result.footnote, F64(shown.scaled_distance_from(restored)) / F64(unit_squared))
   }
 
   places = Places.of(decimal_count) else fail :bad_decimals
   rounded = mending.valid_near(restored, places)
-  CsvTable { text: lines(restored.names(), rounded), footnote: rounded.distance_from(restored) }
+  CsvTable {
+    text: lines(restored.names(), rounded, places),
+    footnote: rounded.distance_from(restored),
+  }
 }
 
-fn lines(names: [Text], rounded: DecimalTable) -> Text {
-  require names.size == rounded.size()
+// A table with fewer places than these is written with zeros for the rest.
+fn lines(names: [Text], rounded: DecimalTable, places: Places) -> Text {
+  require names.size == rounded.size(), rounded.places <= places
 
+  zeros = "0".repeat(places - rounded.places)
   var text = "series"
   for name in names { text.add(",{field(name)}") }
   text.add("\n")
   for row, name in names {
     text.add(field(name))
     for column in 0..names.size {
-      text.add(",{number(rounded.entry(row, column), rounded.places)}")
+      text.add(",{number(rounded.entry(row, column), rounded.places)}{zeros}")
     }
 
     text.add("\n")

@@ -112,6 +112,16 @@ pub spec fn DecimalTable.is_within(
   -distance * @one() <= apart <= distance * @one()
 }
 
+// Whether some entry is as far as distance / unit_squared from its restored correlation, once
+// that's rounded up.
+pub spec fn DecimalTable.reaches(self, restored: PackedTable, distance: Int) -> Bool {
+  require restored.size() == @size()
+
+  distance == 0 or any row in 0..@size() {
+    any column in 0..@size() { not @is_within(restored, row, column, distance - 1) }
+  }
+}
+
 pub fn DecimalTable.scaled_distance_from(self, restored: PackedTable) -> Int {
   require restored.size() == @size()
 
@@ -120,9 +130,15 @@ pub fn DecimalTable.scaled_distance_from(self, restored: PackedTable) -> Int {
     every column in 0..@size() { @is_within(restored, row, column, result) }
   }
 
+  // No smaller distance would do.
+  claim @reaches(restored, result)
+
   var most = 0
   for row in 0..@size() {
+    invariant @reaches(restored, most)
+
     for column in 0..@size() {
+      invariant @reaches(restored, most)
       invariant every i in 0..row {
         every j in 0..@size() { @is_within(restored, i, j, most) }
       }
@@ -141,7 +157,58 @@ fn gap(steps: Steps, one: Steps, scaled: Int) -> Int {
   require one > 0
 
   claim -result * one <= excess(steps, one, scaled) <= result * one
+  claim excess(steps, one, scaled).abs() > (result - 1) * one
 
   apart = (i128(steps) * unit_squared - i128(scaled) * one).abs()
   Int((apart + one - 1) / one)
+}
+
+// No table with as many places, or fewer, is closer than the nearest decimals.
+pub proof fn nearest_is_closest(restored: PackedTable, places: Places, other: DecimalTable) {
+  require other.size() == restored.size(), other.places <= places
+
+  claim DecimalTable.nearest(restored, places).scaled_distance_from(restored)
+    <= other.scaled_distance_from(restored)
+
+  nearest = DecimalTable.nearest(restored, places)
+  distance = other.scaled_distance_from(restored)
+  prove every row in 0..restored.size() {
+    every column in 0..restored.size() { nearest.is_within(restored, row, column, distance) }
+  } by {
+    packed.is_symmetric_with_ones(restored, row, column)
+    nearest_entry_is_closest(
+      nearest.entry(row, column),
+      places,
+      other.entry(row, column),
+      other.places,
+      restored.whole_entry(row, column),
+      distance,
+    )
+  }
+}
+
+proof fn nearest_entry_is_closest(
+  steps: Int,
+  places: Places,
+  other: Int,
+  fewer: Places,
+  scaled: Int,
+  distance: Int,
+) {
+  require fewer <= places, is_nearest(steps, steps_in_one(places), scaled)
+  require excess(other, steps_in_one(fewer), scaled).abs() <= distance * steps_in_one(fewer)
+
+  claim excess(steps, steps_in_one(places), scaled).abs() <= distance * steps_in_one(places)
+
+  // The other entry is a whole number of the finer steps too.
+  (one, coarse) = (steps_in_one(places), steps_in_one(fewer))
+  ratio = one / coarse
+  prove ratio >= 1 and one == ratio * coarse by {
+    cases places
+    cases fewer
+  }
+
+  prove excess(other * ratio, one, scaled) == ratio * excess(other, coarse, scaled)
+  prove excess(other * ratio, one, scaled).abs() <= distance * one
+  prove excess(steps, one, scaled).abs() <= excess(other * ratio, one, scaled).abs()
 }

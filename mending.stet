@@ -16,8 +16,74 @@ const rounds = 64
 // In one round, the hardest push moves an entry by this much. More would overshoot.
 const stride = 0.5
 
-// Returns the nearest decimals if they're a valid table, and otherwise a valid one near them.
+// Returns the nearest decimals if they're a valid table, and otherwise a valid one near them. That
+// may have fewer places, since a search with fewer can do better.
 pub fn valid_near(restored: PackedTable, places: Places) -> DecimalTable {
+  claim validity.is_valid(result)
+  claim result.size() == restored.size() and result.places <= places
+  claim if validity.is_valid(DecimalTable.nearest(restored, places)) {
+    identical(result, DecimalTable.nearest(restored, places))
+  }
+
+  // It's the closest of what the searches with up to this many places find.
+  claim searched(restored, result.places) returns _
+  claim identical(result, searched(restored, result.places))
+  claim no_search_beats(result.scaled_distance_from(restored), restored, 1, places)
+
+  nearest = DecimalTable.nearest(restored, places)
+  if validity.is_valid(nearest) {
+    proof no_search_beats_nearest(restored, places)
+    return nearest
+  }
+
+  var best = searched(restored, places)
+  for fewer in reverse 1..places {
+    invariant best.places <= places
+    invariant searched(restored, best.places) returns _
+    invariant identical(best, searched(restored, best.places))
+    invariant no_search_beats(best.scaled_distance_from(restored), restored, fewer, places)
+
+    proof no_search_beats_nearest(restored, fewer)
+    distance = best.scaled_distance_from(restored)
+    if distance <= DecimalTable.nearest(restored, fewer).scaled_distance_from(restored) { break }
+
+    rival = searched(restored, fewer)
+    if rival.scaled_distance_from(restored) < distance { best = rival }
+  }
+
+  best
+}
+
+spec fn no_search_beats(distance: Int, restored: PackedTable, fewest: Int, most: Int) -> Bool {
+  every places: Places {
+    if fewest <= places <= most
+        and searched(restored, places) returns found
+        and found.scaled_distance_from(restored) returns other {
+      distance <= other
+    }
+  }
+}
+
+proof fn no_search_beats_nearest(restored: PackedTable, most: Places) {
+  spec nearest = DecimalTable.nearest(restored, most)
+
+  claim no_search_beats(nearest.scaled_distance_from(restored), restored, 1, most)
+
+  prove every places: Places {
+    if places <= most
+        and searched(restored, places) returns found
+        and found.scaled_distance_from(restored) returns other {
+      nearest.scaled_distance_from(restored) <= other
+    }
+  } by {
+    if places <= most and searched(restored, places) returns found {
+      decimals.nearest_is_closest(restored, most, found)
+    }
+  }
+}
+
+// Returns a valid table with just this many places.
+fn searched(restored: PackedTable, places: Places) -> DecimalTable {
   claim validity.is_valid(result)
   claim result.size() == restored.size() and result.places == places
   claim if validity.is_valid(DecimalTable.nearest(restored, places)) {

@@ -23,7 +23,7 @@ test "the table is valid, and is the nearest decimals whenever those are" (
   expect (found == nearest) == is_exactly_valid(nearest)
 
   // A loss of half a step for each other series is always enough, and may be passed by a quarter.
-  expect found.distance_from(restored) * F64(found.one()) <= 1.25 * F64(size - 1) / 2.0 + 0.5
+  expect found.distance_from(restored) * F64(nearest.one()) <= 1.25 * F64(size - 1) / 2.0 + 0.5
 }
 
 // The first two would round to a peg that disagrees with itself about the third.

@@ -1,7 +1,9 @@
 // Rules about several calls, in terms of just what a caller passes in and gets back.
 
 import ./corrpack { Exposure, PackedTable, Table, Tolerance, decode, encode, to_csv }
-import ./packed
+import ./decimals { Places }
+import ./mending
+import ./packed { unit_squared }
 
 // From the caller's lists to the decoded table, each pair of names keeps its own correlation.
 pub proof fn names_keep_their_correlation(
@@ -36,5 +38,13 @@ pub proof fn more_decimals_are_no_further_off(restored: PackedTable, fewer: Int,
 
   claim if to_csv(restored, fewer) returns coarse and to_csv(restored, more) returns fine {
     fine.footnote <= coarse.footnote
+  }
+
+  if 1 <= fewer and more <= 9 {
+    near = mending.valid_near(restored, Places(more)).scaled_distance_from(restored)
+    far = mending.valid_near(restored, Places(fewer)).scaled_distance_from(restored)
+    prove near <= far
+    prove F64(near) <= F64(far)
+    prove F64(near) / F64(unit_squared) <= F64(far) / F64(unit_squared)
   }
 }
