@@ -1,6 +1,7 @@
 // How far off the text is, when its entries have to be moved.
 
 import corrpack { PackedTable, to_csv }
+import ../samples/spreadsheet
 import ./room { names_for, table_of }
 import ./tables { restore }
 
@@ -18,4 +19,9 @@ fn expect_footnote_never_rises(restored: PackedTable) {
 test "the footnote of two forward curves never rises with more decimals" {
   (months, angle_per_month) = each((60, 0.0002), (24, 0.0005))
   expect_footnote_never_rises(two_curves(months, angle_per_month))
+}
+
+test "two forward curves are within 0.02 with two decimals" {
+  (months, angle_per_month) = each((60, 0.0002), (24, 0.0005))
+  spreadsheet.check(two_curves(months, angle_per_month), 2, 0.02)
 }
