@@ -1,8 +1,10 @@
 // How far off the text is, when its entries have to be moved.
 
 import corrpack { PackedTable, to_csv }
+import random
 import ../samples/spreadsheet
-import ./room { names_for, table_of }
+import ./exact
+import ./room { correlations_of, names_for, table_of }
 import ./tables { restore }
 
 // Each series is a point on a circle, and the two curves start an angle of 1 apart.
@@ -24,4 +26,51 @@ test "the footnote of two forward curves never rises with more decimals" {
 test "two forward curves are within 0.02 with two decimals" {
   (months, angle_per_month) = each((60, 0.0002), (24, 0.0005))
   spreadsheet.check(two_curves(months, angle_per_month), 2, 0.02)
+}
+
+type Curves = Int where 1 <= it <= 4
+type Months = Int where 2 <= it <= 12
+type Decimals = Int where 2 <= it <= 3
+
+// The curves' months are shuffled, some are turned upside down, and single series are among them.
+test "nearly pegged series are as close as if each curve shared one row" (
+  curves: Curves,
+  months: Months,
+  decimals: Decimals,
+  seed: u16,
+) {
+  var rng = random.new(seed), series = List<(Int, Int, List<F64>)>()
+  one = 10.pow(decimals)
+  for curve in 0..curves + 2 {
+    var moves = List.filled_by(16, _ => rng.normal())
+    for _ in 0..(if curve < curves { months } else { 1 }) {
+      moves = moves.map(move => move + rng.normal() * 0.5 / F64(one))
+      series.push((curve, 2 * rng.below(2) - 1, copy moves))
+    }
+  }
+
+  rng.shuffle(edit series)
+  vectors = series.map(((_, sign, moves)) => moves.map(move => F64(sign) * move))
+  restored = restore(names_for(series.size), correlations_of(vectors))
+
+  // In the text to beat, each pair of curves has the middle of its correlations.
+  var pairs = Map<(Int, Int), List<F64>>()
+  for i, (a, a_sign, _) in series {
+    for j, (b, b_sign, _) in series {
+      pairs.get_or_insert((a, b), []).push(F64(a_sign * b_sign * one) * restored.entry(i, j))
+    }
+  }
+
+  var shared = List.filled(curves + 2, List.filled(curves + 2, one)), distance = 0.0
+  for (a, b), entries in pairs {
+    (low, high) = (entries.min() else 0.0, entries.max() else 0.0)
+    if a != b {
+      shared[a][b] = ((low + high) / 2.0).round().to_int() else panic("it's finite")
+    }
+
+    distance = max(distance, max(high - F64(shared[a][b]), F64(shared[a][b]) - low))
+  }
+
+  expect exact.is_valid(shared)
+  spreadsheet.check(restored, decimals, (distance + 0.01) / F64(one))
 }

@@ -50,7 +50,7 @@ fn valid_table(hedge: [F64], rank: Size, edit rng: random.Rng) -> List<List<F64>
   correlations_of(vectors)
 }
 
-fn correlations_of(vectors: [List<F64>]) -> List<List<F64>> {
+pub fn correlations_of(vectors: [List<F64>]) -> List<List<F64>> {
   lengths = vectors.map(vector => math.dot(vector, vector).sqrt())
   table_of(vectors.size, (i, j) => math.dot(vectors[i], vectors[j]) / (lengths[i] * lengths[j]))
 }
