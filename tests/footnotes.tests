@@ -2,10 +2,11 @@
 
 import corrpack { PackedTable, to_csv }
 import random
+import ../samples/smooth
 import ../samples/spreadsheet
 import ./exact
 import ./room { correlations_of, names_for, table_of }
-import ./tables { restore }
+import ./tables { restore, with_hedges }
 
 // Each series is a point on a circle, and the two curves start an angle of 1 apart.
 fn two_curves(months: Size, angle_per_month: F64) -> PackedTable {
@@ -73,4 +74,22 @@ test "nearly pegged series are as close as if each curve shared one row" (
 
   expect exact.is_valid(shared)
   spreadsheet.check(restored, decimals, (distance + 0.01) / F64(one))
+}
+
+// Generated sizes lean small, where errors have no chance to add up, so these tests draw their own.
+// One decimal is as hard for these markets as two are for the larger ones in slow/families.stet.
+test "the rounding errors of a smooth market don't add up" {
+  var rng = random.new(each(0..16))
+  members = rng.between(50, 70)
+  weight_step = (0.05 + 0.1 * rng.float()) / F64(members)
+  spreadsheet.check(smooth.families(2, members, weight_step, rng.float()), 1, 0.25)
+}
+
+// Few factors leave the least room for rounding.
+test "no entry is further off than the README's limit for any table" {
+  var rng = random.new(each(0..16))
+  restored = with_hedges(rng.between(2, 100), rng.between(2, 8), 1.0, edit rng)
+  decimals = rng.between(1, 4)
+  steps = 1.0 + 0.75 * F64(restored.size()).sqrt()
+  spreadsheet.check(restored, decimals, steps * 0.1.powi(decimals))
 }
