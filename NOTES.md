@@ -35,5 +35,5 @@ There are none.
 - Even when it's given yesterday's table, `encode` may write one that stands alone, if that's smaller or reuse can't meet the tolerance. `decode` ignores yesterday's table for those.
 - Entries in the text are also moved if the nearest ones are too close to impossible to tell. That's when their lowest variance, for an exposure of size 1, isn't 0 but is under about 2e-12 for 60 series, or 5e-10 for 1,000.
 - If the closest text that's found has fewer decimals than were asked for, it's written with zeros for the rest.
-- When entries have to be moved, keeping the footnote small comes before moving few of them. A peg may then be written as less than 1.
+- When entries have to be moved, keeping the footnote small comes before moving few of them. A peg may then be written as less than 1. Nearly pegged series may instead be written as pegs, which gives their spreads a risk of 0.
 - The footnote is rounded up, by less than 3e-16, so that it's never too small.

@@ -6,6 +6,7 @@
 
 import math
 import ./decimals { DecimalTable, Places, steps_in_one }
+import ./grouping { Groups }
 import ./limits { Matrix }
 import ./packed { PackedTable }
 import ./validity
@@ -15,6 +16,9 @@ const rounds = 64
 
 // In one round, the hardest push moves an entry by this much. More would overshoot.
 const stride = 0.5
+
+// A search over this many groups takes a few milliseconds.
+const few_groups = 64
 
 // Returns the nearest decimals if they're a valid table, and otherwise a valid one near them. That
 // may have fewer places, since a search with fewer can do better.
@@ -44,22 +48,22 @@ pub fn valid_near(restored: PackedTable, places: Places) -> DecimalTable {
     invariant no_search_beats(best.scaled_distance_from(restored), restored, fewer, places)
 
     proof no_search_beats_nearest(restored, fewer)
-    distance = best.scaled_distance_from(restored)
-    if distance <= DecimalTable.nearest(restored, fewer).scaled_distance_from(restored) { break }
+    least = best.scaled_distance_from(restored)
+    if least <= DecimalTable.nearest(restored, fewer).scaled_distance_from(restored) { break }
 
     rival = searched(restored, fewer)
-    if rival.scaled_distance_from(restored) < distance { best = rival }
+    if rival.scaled_distance_from(restored) < least { best = rival }
   }
 
   best
 }
 
-spec fn no_search_beats(distance: Int, restored: PackedTable, fewest: Int, most: Int) -> Bool {
+spec fn no_search_beats(least: Int, restored: PackedTable, fewest: Int, most: Int) -> Bool {
   every places: Places {
     if fewest <= places <= most
         and searched(restored, places) returns found
         and found.scaled_distance_from(restored) returns other {
-      distance <= other
+      least <= other
     }
   }
 }
@@ -94,10 +98,61 @@ fn searched(restored: PackedTable, places: Places) -> DecimalTable {
   if validity.is_valid(nearest) { return nearest }
 
   one = F64(nearest.one())
-  aims = List.filled_by(restored.size(), i => List.filled_by(i, j => restored.entry(i, j) * one))
+  rows = restored.rows().map(row => row.map(entry => entry * one))
+  aims = List.filled_by(rows.size, i => copy rows[i][..i])
+  put_back(or_with_shared_rows(mended(aims, places), rows), nearest)
+}
+
+// Returns a valid table near the aims, which are the lower triangle of a table.
+fn mended(aims: Matrix, places: Places) -> DecimalTable {
+  claim validity.is_valid(result) and result.size() == aims.size and result.places == places
+
   fallback = shrunk(aims, places)
-  found = pushed(nearest, aims, fallback.distance_from(restored) * one) else fallback
-  put_back(found, nearest)
+  pushed(aims, places, distance(fallback, aims)) else fallback
+}
+
+// Nearly pegged series leave each other no room for rounding, unless they're rounded alike. This
+// tries ever wider groups of them, and returns the closest valid table that it has seen.
+fn or_with_shared_rows(take found: DecimalTable, rows: Matrix) -> DecimalTable {
+  proved require validity.is_valid(found) and found.size() == rows.size
+
+  claim validity.is_valid(result) and result.size() == rows.size and result.places == found.places
+
+  places = found.places
+  var best = found, width = 0.25, last_tried = rows.size, last_mended = rows.size
+
+  // A group's row is at least half of the group's width from some series' own.
+  while width < 2.0 * distance(best, rows) {
+    width *= 1.5
+    groups = Groups.new(rows, width)
+    if groups.count == last_tried { continue }
+    last_tried = groups.count
+
+    aims = groups.middles(rows)
+    var shared = round_each(aims.size, places, (i, j) => aims[i][j])
+    if not validity.is_valid(shared) {
+      // Each search is a quarter smaller than the last, so together they cost less than the first.
+      if groups.count > max(last_mended * 3 / 4, few_groups) { continue }
+      last_mended = groups.count
+      shared = mended(aims, places)
+    }
+
+    candidate = groups.expanded(shared)
+    if distance(candidate, rows) < distance(best, rows) and validity.is_valid(candidate) {
+      best = candidate
+    }
+  }
+
+  best
+}
+
+fn distance(candidate: DecimalTable, aims: Matrix) -> F64 {
+  var most = 0.0
+  for i, entries in candidate.below {
+    for j, entry in entries { most = max(most, (F64(entry) - aims[i][j]).abs()) }
+  }
+
+  most
 }
 
 fn round_each(size: Size, places: Places, steps: fn(Size, Size) -> F64) -> DecimalTable {
@@ -121,13 +176,14 @@ fn shrunk(aims: Matrix, places: Places) -> DecimalTable {
 // Pushes the entries the way that raises the lowest variances, and lets them reach a little further
 // from their aims in each round. Small pushes add up until they change how an entry is rounded.
 // Returns none if the reach grows to `limit` first.
-fn pushed(nearest: DecimalTable, aims: Matrix, limit: F64) -> DecimalTable? {
+fn pushed(aims: Matrix, places: Places, limit: F64) -> DecimalTable? {
   claim if result is some(found) {
-    validity.is_valid(found) and found.size() == aims.size and found.places == nearest.places
+    validity.is_valid(found) and found.size() == aims.size and found.places == places
   }
 
-  one = F64(nearest.one())
-  var candidate = nearest, unrounded = copy aims, lift = 1.0
+  one = F64(steps_in_one(places))
+  var candidate = round_each(aims.size, places, (i, j) => aims[i][j])
+  var unrounded = copy aims, lift = 1.0
   for round in 0..rounds {
     reach = 0.5 * (2.0 * limit).pow(F64(round + 1) / F64(rounds + 1))
     pushes = pushes_from(lifted_inverse(candidate, edit lift))
@@ -151,7 +207,7 @@ fn pushed(nearest: DecimalTable, aims: Matrix, limit: F64) -> DecimalTable? {
       }
     }
 
-    candidate = round_each(aims.size, nearest.places, (i, j) => unrounded[i][j])
+    candidate = round_each(aims.size, places, (i, j) => unrounded[i][j])
     if validity.is_valid(candidate) { return candidate }
   }
 
