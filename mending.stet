@@ -5,6 +5,7 @@
 // searches for a good one, and validity.stet decides what's valid. All distances are in steps.
 
 import math
+import ./carrying
 import ./decimals { DecimalTable, Places, steps_in_one }
 import ./grouping { Groups }
 import ./limits { Matrix }
@@ -107,8 +108,10 @@ fn searched(restored: PackedTable, places: Places) -> DecimalTable {
 fn mended(aims: Matrix, places: Places) -> DecimalTable {
   claim validity.is_valid(result) and result.size() == aims.size and result.places == places
 
-  fallback = shrunk(aims, places)
-  pushed(aims, places, distance(fallback, aims)) else fallback
+  fallback = shrunk(aims, places, :separately)
+  found = pushed(aims, places, distance(fallback, aims)) else fallback
+  carried = shrunk(aims, places, :carrying_errors)
+  if distance(carried, aims) < distance(found, aims) { carried } else { found }
 }
 
 // Nearly pegged series leave each other no room for rounding, unless they're rounded alike. This
@@ -159,16 +162,22 @@ fn round_each(size: Size, places: Places, steps: fn(Size, Size) -> F64) -> Decim
   DecimalTable.new(size, places, (i, j) => steps(i, j).round().to_int() else panic("it's finite"))
 }
 
+type Rounding = separately | carrying_errors
+
 // Shrinking every correlation gives each series some variation of its own, until there's more of
 // that than rounding can take away. It can't fail, as it would end with unrelated series.
-fn shrunk(aims: Matrix, places: Places) -> DecimalTable {
+fn shrunk(aims: Matrix, places: Places, rounding: Rounding) -> DecimalTable {
   claim validity.is_valid(result) and result.size() == aims.size and result.places == places
 
   var loss = 0.25
   loop {
     share = max(1.0 - loss / F64(steps_in_one(places)), 0.0)
-    candidate = round_each(aims.size, places, (i, j) => share * aims[i][j])
-    if validity.is_valid(candidate) { return candidate }
+    rounded: DecimalTable? = match rounding {
+      :separately => round_each(aims.size, places, (i, j) => share * aims[i][j])
+      :carrying_errors => carrying.rounded(aims.size, places, (i, j) => share * aims[i][j])
+    }
+
+    if rounded is some(candidate) and validity.is_valid(candidate) { return candidate }
     loss *= 1.25
   }
 }
