@@ -7,6 +7,7 @@ import ../samples/spreadsheet
 import ./exact
 import ./room { correlations_of, names_for, table_of }
 import ./tables { restore, with_hedges }
+import ./text
 
 // Each series is a point on a circle, and the two curves start an angle of 1 apart.
 fn two_curves(months: Size, angle_per_month: F64) -> PackedTable {
@@ -92,4 +93,26 @@ test "no entry is further off than the README's limit for any table" {
   decimals = rng.between(1, 4)
   steps = 1.0 + 0.75 * F64(restored.size()).sqrt()
   spreadsheet.check(restored, decimals, steps * 0.1.powi(decimals))
+}
+
+type Series = Int where 4 <= it <= 12
+
+// Every correlation is close to 0, ±0.5 or ±1. One decimal finds that table, which has many perfect
+// hedges, where a search with two may not.
+test "a text that's closest with fewer decimals still has as many as were asked for" (
+  size: Series,
+  seed: u16,
+) {
+  var rng = random.new(seed)
+  vectors = List.filled_by(size, _ => {
+    axis = rng.below(8)
+    List.filled_by(4, at => {
+      part = if axis >= 4 { 0.5 } else if at == axis { 1.0 } else { 0.0 }
+      part.copysign(rng.normal()) + 0.003 * rng.normal()
+    })
+  })
+
+  restored = restore(names_for(size), correlations_of(vectors))
+  text.expect_promises(restored, 2)
+  expect_footnote_never_rises(restored)
 }
