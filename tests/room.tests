@@ -14,7 +14,7 @@ pub fn table_of(size: Size, entry: fn(Int, Int) -> F64) -> List<List<F64>> {
   List.filled_by(size, i => List.filled_by(size, j => if i == j { 1.0 } else { entry(i, j) }))
 }
 
-fn expect_success(rows: [List<F64>], exposures: [Exposure], tolerance: Tolerance) {
+pub fn expect_success(rows: [List<F64>], exposures: [Exposure], tolerance: Tolerance) {
   names = names_for(rows.size)
   restored = decode(encode(Table.new(names, rows), exposures, tolerance).bytes)
   plain.expect_promises(restored, names, rows, exposures, tolerance)
