@@ -2,6 +2,7 @@
 // curve nearly rigid, so mending a correlation between two curves has to move them whole.
 
 import corrpack { Exposure, Tolerance }
+import random
 import ./room { expect_success, spread, table_of }
 
 // Within a curve, a correlation falls by the same factor with each month.
@@ -42,4 +43,29 @@ test "two short curves with a stale correlation" {
     risk: 0.01,
     correlation: 2.0,
   })
+}
+
+// Spoiling only the correlations between curves leaves every sample's risk as it was, so the table
+// before that is within the limits. Generated sizes lean small, so this draws its own.
+test "curves encode however the correlations between them are spoiled, with the samples in any order" {
+  set_time_limit(120s)
+  var rng = random.new(each(0..24))
+  (count, months) = (rng.between(2, 5), rng.between(4, 10))
+  valid = curves(count, months, 1.0 - 1e-4 * (1.0 + 2.0 * rng.float()), 0.5 + 0.45 * rng.float())
+
+  // Anything from one entry to all of them is spoiled.
+  distance = 0.1 + 1.3 * rng.float()
+  share_spoiled = rng.float().powi(4)
+  var rows = with_entry(valid, 0, months, valid[0][months] - distance)
+  for i in months..rows.size {
+    for j in 0..i / months * months {
+      if rng.float() >= share_spoiled { continue }
+      rows = with_entry(rows, i, j, min(valid[i][j] + distance.copysign(rng.normal()), 1.0))
+    }
+  }
+
+  var samples = spreads_and_butterflies(count, months)
+  rng.shuffle(edit samples)
+  correlation = [distance / 0.9, 2.0][rng.below(2)]
+  expect_success(rows, samples, Tolerance { risk: [0.01, 0.002][rng.below(2)], correlation })
 }
