@@ -21,7 +21,7 @@ There are none.
 - A risk is a standard deviation. An exposure's amounts already include each series' volatility, since a correlation table has none.
 - The bytes are trusted. Forged ones still give a valid table, but it can be any table, with any guarantee.
 - There's no floor unless the caller sets one. So in an impossible table, a sample that's a perfect hedge is often refused without `risk_floor`.
-- Encoding has to succeed whenever some valid table is within 90% of the limits on samples and correlations, down to a `correlation` of 1e-6, with the exceptions that README.md gives.
+- Encoding has to succeed whenever some valid table is within 90% of the limits on samples and correlations, in any order of the samples, down to a `correlation` of 1e-6, with the exceptions that README.md gives.
 - A valid table that encodes without a guarantee has to encode with one whose share and floor are both at least 0.001, unless a sample's risk may not move at all. An impossible table may be refused a guarantee, but not merely for being impossible.
 - The high end of a range is infinity if it's too large for a float, so a range is refused just when a risk is.
 - Each day has just the guarantee that was asked for that day, held to that day's original. Days with different guarantees, or none, can build on each other.

@@ -7,6 +7,10 @@ import ./packed { Vector, unit }
 // Every vector has one loading for each factor.
 pub data Directions { factors: Size, vectors: List<List<F64>> }
 
+pub fn Directions.new(take vectors: List<List<F64>>) -> Directions {
+  Directions { factors: vectors.first()?.size else 0, vectors }
+}
+
 pub fn Directions.of(vectors: [Vector], factors: Size) -> Directions {
   Directions { factors, vectors: vectors.map(vector => as_floats(vector, factors)) }
 }
@@ -17,6 +21,18 @@ pub fn Directions.padded_to(take self, factors: Size) -> Directions {
   padded.factors = max(padded.factors, factors)
   for edit vector in padded.vectors { vector.grow_to(padded.factors, 0.0) }
   padded
+}
+
+// Leaves no series any variation of its own, unless its vector is 0.
+pub fn Directions.with_length_one(take self) -> Directions {
+  var scaled = self
+  for edit vector in scaled.vectors {
+    length = math.dot(vector, vector).sqrt()
+    if length == 0.0 { continue }
+    for edit loading in vector { loading /= length }
+  }
+
+  scaled
 }
 
 pub fn as_floats(vector: Vector, factors: Size) -> List<F64> {

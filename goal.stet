@@ -1,5 +1,7 @@
 // What the encoder aims at, worked out once for all of its attempts.
 
+import math
+import ./directions { Directions }
 import ./exposure { Exposure, Term, Weights }
 import ./original { Table }
 import ./problem { Problem }
@@ -30,4 +32,12 @@ pub fn Goal.new(original: Table, exposures: [Exposure], tolerance: Tolerance) ->
   }
 
   Goal { original, aims, entry_allowance: safe_share * tolerance.correlation }
+}
+
+// Returns the table that these vectors give, with the original's names.
+pub fn Goal.table_of(self, directions: Directions) -> Table {
+  vectors = directions.vectors
+  var rows = vectors.map(a => vectors.map(b => math.dot(a, b)))
+  for at, edit row in rows { row[at] = 1.0 }
+  Table.new(@original.names(), rows) catch _ { panic("no vector is longer than 1") }
 }

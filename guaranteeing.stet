@@ -2,7 +2,6 @@
 //
 // A guarantee covers every hedge, so short vectors seldom do. These explain all of the table.
 
-import math
 import ./adjusting
 import ./archive
 import ./cholesky
@@ -32,17 +31,11 @@ pub fn pack(goal: Goal, guarantee: Guarantee, yesterday: PackedTable) -> List<u8
   // limit of 0, which rounding can for a peg, so the nearest table is tried even if it gives up.
   var near = repairing.nearest_valid(goal.original), settled = copy near
   if adjusting.settle(edit settled, goal, settling_wait, :split) { near = settled }
-  if like(table_of(near, goal), near, goal, guarantee, yesterday) is some(bytes) { return bytes }
+  if like(goal.table_of(near), near, goal, guarantee, yesterday) is some(bytes) { return bytes }
 
-  repaired = try repairing.repair(goal, repairing.round_limit(goal.original.size()))
-  like(table_of(repaired, goal), repaired, goal, guarantee, yesterday)
-}
-
-fn table_of(directions: Directions, goal: Goal) -> Table {
-  vectors = directions.vectors
-  var rows = vectors.map(a => vectors.map(b => math.dot(a, b)))
-  for at, edit row in rows { row[at] = 1.0 }
-  Table.new(goal.original.names(), rows) catch _ { panic("no vector is longer than 1") }
+  repaired =
+    try repairing.repair(goal, repairing.round_limit(goal.original.size()), steers_early: false)
+  like(goal.table_of(repaired), repaired, goal, guarantee, yesterday)
 }
 
 // Packs a model of the original, given as both entries and vectors. It's still held to the

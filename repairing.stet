@@ -6,7 +6,8 @@
 // Rachford's method). Each round costs the cube of the number of series.
 //
 // Near a close hedge the two sets meet at a thin angle, and those steps become tiny. Steps on
-// vectors don't, so it finishes by settling the vectors of the table that it has reached.
+// vectors don't, so it finishes by settling the vectors of the table that it has reached. Along a
+// curve of close hedges both stall, and then it steers the vectors instead.
 
 import math
 import ./adjusting
@@ -16,6 +17,7 @@ import ./goal { Goal }
 import ./limits { Limits, Matrix, zeros }
 import ./original { Table }
 import ./rounding
+import ./steering
 
 // It aims at this share of each allowance. README.md promises to find a table if there's one within
 // 0.9, which is less.
@@ -34,8 +36,24 @@ const faintest_push = 1e-9
 // This brings a correlation within about 1e-10, and the promise leaves at least 1e-8 of room.
 const split_parts = 3
 
-// Returns vectors that are within tolerance, or none if it finds none.
-pub fn repair(goal: Goal, max_rounds: Size) -> Directions? {
+// Steering usually takes fewer bytes than more rounds would, but not always in a small table. There
+// the rounds are cheap, so it waits for them all.
+fn steering_round(size: Size, max_rounds: Size) -> Size {
+  if size <= 32 { max_rounds } else { 64 }
+}
+
+// Each count of factors is given only a few steps to get anywhere.
+const short_wait = 32
+
+// The last try at steering is the last resort, so it's given far longer than it should need.
+const long_wait = 1_000
+
+// Steered vectors only have their rounding to settle.
+const rounding_wait = 8
+
+// Returns vectors that are within tolerance, or none if it finds none. Early steering saves time
+// and bytes, but may leave the table much further from the original than the limits need.
+pub fn repair(goal: Goal, max_rounds: Size, steers_early: Bool = true) -> Directions? {
   size = goal.original.size()
   var limits = try Limits.new(goal, aimed_share)
   var valid = List.filled_by(size, row => copy goal.original.row(row))
@@ -59,25 +77,44 @@ pub fn repair(goal: Goal, max_rounds: Size) -> Directions? {
     // It may use all of each allowance, so it gets a last try even when the aimed share is
     // hopeless.
     if round.is_power_of_two() or is_hopeless {
-      var directions = with_length_one(vectors)
+      var directions = Directions.new(vectors).with_length_one()
       if adjusting.settle(edit directions, goal, 4 + 2 * round, :rounded) { return directions }
     }
 
     if is_hopeless { return none }
+    if steers_early and round == steering_round(size, max_rounds) {
+      if with_few_factors(vectors, goal) is some(directions) { return directions }
+    }
   }
 
   // The room that's left may be narrower than a loading's step. Splitting takes more bytes, so it
   // goes last.
-  var directions = with_length_one(eigen.positive_vectors())
-  if not adjusting.settle(edit directions, goal, 4 + 2 * max_rounds, :split) { return none }
+  vectors = eigen.positive_vectors()
+  var directions = Directions.new(vectors).with_length_one()
+  if not adjusting.settle(edit directions, goal, 4 + 2 * max_rounds, :split) {
+    directions = try steering.steer(vectors, size, goal, long_wait)
+  }
+
   rounding.split_finely(directions, split_parts)
+}
+
+// Steers with more and more factors, since fewer take fewer bytes.
+fn with_few_factors(vectors: Matrix, goal: Goal) -> Directions? {
+  var factors = 0
+  while factors < vectors.size {
+    factors = min(factors + 2 + factors / 4, vectors.size)
+    var directions = steering.steer(vectors, factors, goal, short_wait) else continue
+    if adjusting.settle(edit directions, goal, rounding_wait, :rounded) { return directions }
+  }
+
+  none
 }
 
 // Returns the vectors of about the nearest valid table, whatever the goal is.
 pub fn nearest_valid(original: Table) -> Directions {
   var eigen = Eigen.new(original.size())
   eigen.align(List.filled_by(original.size(), row => copy original.row(row)))
-  with_length_one(eigen.positive_vectors())
+  Directions.new(eigen.positive_vectors()).with_length_one()
 }
 
 fn products(vectors: [List<F64>]) -> Matrix { vectors.map(a => vectors.map(b => math.dot(a, b))) }
@@ -88,14 +125,4 @@ fn plus(a: Matrix, b: Matrix) -> Matrix {
 
 fn minus(a: Matrix, b: Matrix) -> Matrix {
   List.filled_by(a.size, i => List.filled_by(a.size, j => a[i][j] - b[i][j]))
-}
-
-fn with_length_one(take vectors: List<List<F64>>) -> Directions {
-  for edit vector in vectors {
-    length = math.dot(vector, vector).sqrt()
-    if length == 0.0 { continue }
-    for edit loading in vector { loading /= length }
-  }
-
-  Directions { factors: vectors.first()?.size else 0, vectors }
 }

@@ -4,7 +4,7 @@
 // as a peg's hedge has a variance of exactly 0. Such a table is valid if the series that floats
 // couldn't vouch for are exactly combinations of the others, which is a question for whole numbers.
 
-import math
+import ./cholesky
 import ./decimals { DecimalTable }
 
 // Whole numbers are kept as remainders of this prime, or they'd grow to thousands of digits.
@@ -23,7 +23,7 @@ pub fn is_valid(rounded: DecimalTable) -> Bool {
   var lower = List<List<F64>>(), independent = List<Size>(), others = List<Size>()
   for row in 0..rounded.size() {
     entries = independent.map(column => F64(rounded.entry(row, column)))
-    if add_row(edit lower, entries, F64(rounded.one()) - reserve) {
+    if cholesky.add_row(edit lower, entries, F64(rounded.one()) - reserve) {
       independent.push(row)
     } else {
       others.push(row)
@@ -38,26 +38,16 @@ pub fn is_valid(rounded: DecimalTable) -> Bool {
 pub fn root(rounded: DecimalTable, lift: F64) -> List<List<F64>>? {
   var lower = List<List<F64>>()
   for entries in rounded.below {
-    if not add_row(edit lower, entries.map(steps => F64(steps)), F64(rounded.one()) + lift) {
+    if not cholesky.add_row(
+      edit lower,
+      entries.map(steps => F64(steps)),
+      F64(rounded.one()) + lift,
+    ) {
       return none
     }
   }
 
   lower
-}
-
-// Adds a series to a root, or returns false if the earlier ones leave it no variance of its own.
-simd fn add_row(edit lower: List<List<F64>>, entries: [F64], variance: F64) -> Bool {
-  var row = List<F64>()
-  for at, earlier in lower {
-    row.push((entries[at] - math.dot(row, earlier[..at])) / earlier[at])
-  }
-
-  left = variance - math.dot(row, row)
-  if not (left > 0.0) { return false }
-  row.push(left.sqrt())
-  lower.push(row)
-  true
 }
 
 // Whether eliminating the independent series leaves nothing of the others. As with any hash, a

@@ -1,30 +1,14 @@
 // The rule of 90%, for forward curves whose spreads and butterflies are samples. Those hold each
 // curve nearly rigid, so mending a correlation between two curves has to move them whole.
 
-import corrpack { Exposure, Tolerance }
+import corrpack { Tolerance }
 import random
-import ./room { expect_success, spread, table_of }
-
-// Within a curve, a correlation falls by the same factor with each month.
-fn curves(count: Size, months: Size, per_month: F64, between: F64 = 0.8) -> List<List<F64>> {
-  table_of(count * months, (i, j) => {
-    per_month.powi((i % months - j % months).abs())
-      * if i / months == j / months { 1.0 } else { between }
-  })
-}
+import ../samples/smooth { curves, spreads_and_butterflies }
+import ./room { expect_success }
 
 fn with_entry(take rows: List<List<F64>>, i: Size, j: Size, entry: F64) -> List<List<F64>> {
   (rows[i][j], rows[j][i]) = (entry, entry)
   rows
-}
-
-fn spreads_and_butterflies(count: Size, months: Size) -> List<Exposure> {
-  series = List.filled_by(count * months, row => row)
-  spreads = series.filter(i => i % months < months - 1).map(i => spread(i, i + 1))
-  spreads + series.filter(i => i % months < months - 2).map(i => Exposure {
-    name: "butterfly",
-    amounts: [("s{i}", 5e5), ("s{i + 1}", -1e6), ("s{i + 2}", 5e5)],
-  })
 }
 
 test "six curves with a stale correlation" {
