@@ -1,7 +1,7 @@
 // The rule of 90%, for forward curves whose spreads and butterflies are samples. Those hold each
 // curve nearly rigid, so mending a correlation between two curves has to move them whole.
 
-import corrpack { Tolerance }
+import corrpack { Exposure, Tolerance }
 import random
 import ../samples/smooth { curves, spreads_and_butterflies }
 import ./room { expect_success }
@@ -52,4 +52,21 @@ test "curves encode however the correlations between them are spoiled, with the 
   rng.shuffle(edit samples)
   correlation = [distance / 0.9, 2.0][rng.below(2)]
   expect_success(rows, samples, Tolerance { risk: [0.01, 0.002][rng.below(2)], correlation })
+}
+
+// The amounts alternate along a curve. Its risk is just over a hundredth of each, and may move by
+// just over 1e-5 of each, so none of the README's exceptions applies.
+fn expect_strips_kept(months: Size, risk: F64) {
+  rows = with_entry(curves(2, months, 1.0 - (risk / 1e6).powi(2) / F64(months)), 0, months, 0.5)
+  strips = [0, months].map(first => Exposure {
+    name: "strip",
+    amounts: List.filled_by(months, at => ("s{first + at}", if at % 2 == 0 { 1e6 } else { -1e6 })),
+  })
+
+  expect_success(rows, strips, Tolerance { risk: 10.1 / risk, correlation: 0.34 })
+}
+
+test "a close hedge of 40 series is kept within a tight limit" {
+  set_time_limit(120s)
+  expect_strips_kept(40, 10_500.0)
 }
