@@ -33,3 +33,20 @@ test "a limit that rounding would break has no room to aim at" {
   expect Limits.new(Goal.new(original, [one], no_risk), 1.0) is not none
   expect Limits.new(Goal.new(original, [], Tolerance { risk: 0.1, correlation: 1e-9 }), 1.0) is none
 }
+
+type Held = Int where 2 <= it <= 100
+
+// The README's exceptions end at a risk of a hundredth of the largest amount, that may move by
+// 1e-5.
+test "the tightest limit that the rule of 90% covers has room, however many series it holds" (
+  half: Held,
+  amount: u32,
+) {
+  size = 2 * half
+  names = List.filled_by(size, row => "s{row}")
+  original = Table.new(names, List.filled(size, List.filled(size, 1.0)))
+  largest = 1.0 + F64(amount) / F64(1 << 32)
+  terms = List.filled_by(size, row => Term { row, weight: largest.copysign(F64(row - half) + 0.5) })
+  aim = Aim { terms, risk: 0.01 * largest, allowance: 1e-5 * largest }
+  expect Limits.new(Goal { original, aims: [aim], entry_allowance: 0.1 }, 0.9) is not none
+}
