@@ -16,6 +16,10 @@ const passes = 4
 // Rounding the loadings moves an entry by about this much, so it can't stay in a narrower range.
 const finest_range = 1.0 / F64(unit)
 
+// An exposure to dozens of series may leave each entry less room than that, even when its risk has
+// all the room that README.md asks for. Splitting the loadings gets down to this.
+const finest_band = 1e-10
+
 pub type Limits {
   original: read Table,
   entry_allowance: F64,
@@ -41,7 +45,7 @@ pub fn Limits.new(goal: Goal, share: F64) -> Limits? {
   var bands = List<Band>()
   for aim in goal.aims {
     band = Band.new(aim, share) else continue
-    if band.high - band.low < finest_range * band.slope_squared.sqrt() { return none }
+    if band.high - band.low < finest_band * band.slope_squared.sqrt() { return none }
     bands.push(band)
   }
 
