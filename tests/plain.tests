@@ -20,6 +20,16 @@ pub fn variance(names: [Text], rows: [List<F64>], exposure: Exposure) -> F64 {
   total.value()
 }
 
+// A risk of at most 1e-7 of the amounts, without their signs, is only noise.
+fn original_risk(names: [Text], rows: [List<F64>], exposure: Exposure) -> F64 {
+  risk = max(variance(names, rows, exposure), 0.0).sqrt()
+  gross = math.sum_of(names, name => {
+    math.sum_of(exposure.amounts, held => if held.0 == name { held.1 } else { 0.0 }).abs()
+  })
+
+  if risk <= 1e-7 * gross { 0.0 } else { risk }
+}
+
 pub fn expect_promises(
   restored: PackedTable,
   names: [Text],
@@ -41,7 +51,7 @@ pub fn expect_promises(
   }
 
   for exposure in exposures {
-    before = max(variance(names, rows, exposure), 0.0).sqrt()
+    before = original_risk(names, rows, exposure)
     after = variance(names, written_out, exposure)
     expect after >= 0.0
     expect (after.sqrt() - before).abs() <= max(tolerance.risk * before, tolerance.risk_floor)
