@@ -1,7 +1,7 @@
 # Notes
 
 ## Open questions
-There are none.
+- **Should a restored risk that's only noise count as 0 too?** The ticket says so only of the original's, and that's how it's taken. So with no floor, a sample of 1,000,000 and -999,999.9 in two pegged series is now refused: its risk of 0.1 counts as 0, and no valid table gives it less than 0.1. A floor of 1 is enough for it.
 
 ## Rules that must always hold
 1. A restored table is exactly symmetric, and has exactly 1 on its diagonal. So is its text.
@@ -29,6 +29,7 @@ There are none.
 - `verify` checks the guarantee in the tolerance that it's given, whichever one the restored table stores.
 - An original table may be off by 1e-6 on its diagonal, past ±1 or between its two halves. It's then held to the mean of the halves. Anything further off is refused.
 - If the original table gives a sample exposure a negative variance, encoding fails, as there's no risk to keep. A variance that errors of 1e-6 in the entries could explain counts as 0. For a guarantee, any negative variance counts as a risk of 0.
+- An exposure's risk in the original table counts as 0 if it's at most 1e-7 of the sum of its amounts, ignoring their signs, after those for one series are added. A restored risk isn't rounded that way, and a guarantee and its ranges are still about the risk before it's counted as 0.
 - A risk may move by the larger of its share and the floor, and not by their sum.
 - Names are compared byte for byte, so "Brent" and "brent" are two series. A renamed series is a new one.
 - Two amounts for one series in an exposure are added. A series that the table lacks is refused, and not skipped.

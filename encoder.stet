@@ -6,6 +6,7 @@ import ./directions { Directions }
 import ./fitting
 import ./goal { Goal }
 import ./packed { PackedTable, Vector, factor_count }
+import ./pegs
 import ./repairing
 import ./rounding
 
@@ -60,7 +61,8 @@ fn from_scratch(goal: Goal) -> Packing {
     Packing.new(goal, fitting.fit(goal, exact, size) else exact, zeros, empty).or_better(best)
   if packing.is_within_tolerance { return packing }
 
-  packing.or_better(Packing.new(goal, rounding.with_full_length(exact), zeros, empty))
+  full = rounding.with_full_length(pegs.joined(exact, goal))
+  packing.or_better(Packing.new(goal, full, zeros, empty))
 }
 
 fn from_repair(goal: Goal) -> Packing? {

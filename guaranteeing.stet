@@ -12,6 +12,7 @@ import ./headroom { Headroom }
 import ./margins
 import ./original { Table }
 import ./packed { PackedTable, Vector, factor_count }
+import ./pegs
 import ./repairing
 import ./rounding
 
@@ -50,23 +51,10 @@ fn like(
   if in_yesterdays_order(model, goal, guarantee, yesterday) is some(bytes) { return bytes }
 
   // A sample may need more than rounding keeps, as a perfect hedge with no floor does.
-  joined = with_pegs_joined(vectors, goal)
+  joined = pegs.joined(vectors, goal)
   alone(goal, guarantee, vectors)
     else alone(goal, guarantee, rounding.with_full_length(joined))
     else alone(goal, guarantee, finest(joined))
-}
-
-// Two series can differ by 1e-8 and still have a correlation of exactly 1 or -1. If their hedge is
-// a sample, this gives them the same vector, or opposite ones.
-fn with_pegs_joined(take targets: Directions, goal: Goal) -> Directions {
-  pegs = goal.aims.filter(aim => aim.risk == 0.0 and aim.terms.size == 2)
-  for peg in pegs.sorted_by(aim => aim.terms[0].row) {
-    (first, second) = (peg.terms[0], peg.terms[1])
-    sign = -(first.weight.sign() * second.weight.sign())
-    targets.vectors[second.row] = targets.vectors[first.row].map(loading => sign * loading)
-  }
-
-  targets
 }
 
 fn finest(targets: Directions) -> Directions {

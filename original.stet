@@ -9,6 +9,9 @@ import ./problem { Problem }
 // diagonal. This allows for those, even from single precision.
 const rounding_slack = 1e-6
 
+// A risk of at most this share of the amounts, ignoring their signs, is only the noise of floats.
+const noise = 1e-7
+
 // Each entry is the mean of the two that were given for its pair of series, which changes no risk.
 // It may imply negative variances, as a table whose entries were rounded separately often does.
 pub type Table { internal readonly series: Names, entries: List<F64> }
@@ -92,7 +95,7 @@ pub fn Table.row(self, row: Size) -> [F64] {
   @entries.chunk(row, @size())
 }
 
-// Returns the standard deviation of the exposure's gain.
+// Returns the standard deviation of the exposure's gain, or 0 if that's only noise.
 pub fn Table.risk(self, exposure: Exposure) -> F64 fails Problem {
   weights = Weights.of(exposure, @series)
   weights.risk(@variance_of(weights) else fail :negative_variance(exposure.name))
@@ -109,8 +112,17 @@ internal fn Table.variance_of(self, weights: Weights) -> F64? {
     total.add_product(term.weight, math.exact_dot(entries, amounts))
   }
 
-  // Rounding in the entries can leave a perfect hedge's variance just under 0.
+  // Rounding in the entries can leave a perfect hedge's variance on either side of 0.
   variance = total.value()
   gross = math.sum_of(amounts, amount => amount.abs())
-  if variance < -rounding_slack * gross * gross { none } else { max(variance, 0.0) }
+  if variance < -rounding_slack * gross * gross { return none }
+  if is_noise(variance, gross) { 0.0 } else { variance }
+}
+
+fn is_noise(variance: F64, gross: F64) -> Bool { variance <= (noise * gross) * (noise * gross) }
+
+// Whether equal amounts of two series can hedge each other perfectly.
+internal fn Table.are_pegged(self, a: Size, b: Size) -> Bool {
+  between = @row(a)[b].abs()
+  is_noise((@row(a)[a] - between) + (@row(b)[b] - between), 2.0)
 }

@@ -27,8 +27,9 @@ test "a risk that's more than noise is still held to the tolerance" {
   expect source.risk(hedge).to_fixed(3) == "1.414"
   expect encode(source, [hedge], Tolerance { ..everyday, risk_floor: 1_000.0 }) succeeds
 
-  restored = encode(source, [hedge], everyday).restored catch :risk_missed("peg") { return }
-  expect restored.risk(hedge).is_near(source.risk(hedge), 0.01 * source.risk(hedge))
+  risk = source.risk(hedge)
+  kept = encode(source, [hedge], everyday).restored.risk(hedge) catch :risk_missed("peg") { risk }
+  expect kept.is_near(risk, 0.01 * risk)
 }
 
 type Amount = Int where -9 <= it <= 9
