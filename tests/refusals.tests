@@ -55,3 +55,24 @@ test "a refusal names the one obstacle, wherever it is among the rest" (others: 
     expect encode(source, exposures.filter(held => held.name != "obstacle"), tolerance) succeeds
   }
 }
+
+// Either of the two spreads can be kept, but no valid table keeps both. The risk of `ab` is 14% of
+// its amounts, and that of `bc` is 20%.
+fn torn() -> Table {
+  Table.new(["a", "b", "c"], [[1.0, 0.99, 0.8], [0.99, 1.0, 0.98], [0.8, 0.98, 1.0]])
+}
+
+fn two_spreads(ab: F64, bc: F64) -> List<Exposure> {
+  [
+    Exposure { name: "ab", amounts: [("a", ab), ("b", -ab)] },
+    Exposure { name: "bc", amounts: [("b", bc), ("c", -bc)] },
+  ]
+}
+
+test "the closer hedge is named, in dollars, thousands or millions" {
+  unit = each(1.0, 1e3, 1e6)
+  samples = two_spreads(1_000_000.0 / unit, 1_100_000.0 / unit)
+  tolerance = Tolerance { risk: 0.01, correlation: 0.06 }
+  for sample in samples { expect encode(torn(), [sample], tolerance) succeeds }
+  expect encode(torn(), each(samples, samples.reversed()), tolerance) fails :risk_missed("ab")
+}
