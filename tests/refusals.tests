@@ -76,3 +76,16 @@ test "the closer hedge is named, in dollars, thousands or millions" {
   for sample in samples { expect encode(torn(), [sample], tolerance) succeeds }
   expect encode(torn(), each(samples, samples.reversed()), tolerance) fails :risk_missed("ab")
 }
+
+test "neither the units nor the sizes of the samples change which is named" (seed: u16) {
+  var rng = random.new(seed)
+  unit = 10.0.pow(200.0 * rng.float() - 100.0)
+  var samples = two_spreads(unit * (1.0 + 3.0 * rng.float()), unit * (1.0 + 3.0 * rng.float()))
+
+  // These have no risk to lose, so they're never to blame.
+  samples.push(Exposure { name: "nothing", amounts: [] })
+  samples.push(Exposure { name: "outright", amounts: [("c", unit * rng.normal())] })
+  rng.shuffle(edit samples)
+  tolerance = Tolerance { risk: 0.01, correlation: 0.06, risk_floor: each(0.0, 1e-3 * unit) }
+  expect encode(torn(), samples, tolerance) fails :risk_missed("ab")
+}
