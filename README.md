@@ -50,7 +50,7 @@ An impossible original can't come back closer than the nearest valid table. **If
 
 When it can't meet the tolerance, the `Problem` says what's in the way:
 - `:correlation_missed` means that `correlation` couldn't be met even with no exposures. The pair is just one of those that missed.
-- `:risk_missed` names an exposure that couldn't be kept along with the correlations and the exposures that are less closely hedged. Those could be kept without it. There may be more such exposures.
+- `:risk_missed` names an exposure that couldn't be kept along with the correlations and the exposures that are less closely hedged, going by risk as a share of the largest amount. Those could be kept without it. There may be more such exposures.
 - `:guarantee_missed` means that the request succeeds without its guarantee.
 
 ## Guaranteeing every exposure

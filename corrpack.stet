@@ -117,7 +117,7 @@ fn obstacle(
 
   // The closest hedges go last. They're the likeliest obstacles, and the slowest to be refused.
   aims = Goal.new(source, exposures, limits).aims
-  order = List.filled_by(exposures.size, at => at).sorted_by(at => -aims[at].risk)
+  order = List.filled_by(exposures.size, at => at).sorted_by(at => -aims[at].unhedged_share())
   sorted = order.map(at => exposures[at])
 
   // Each try is a whole search, so the first one tests whether the last exposure is the only

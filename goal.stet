@@ -10,8 +10,15 @@ import ./tolerance { Tolerance }
 // The search adds floats in other orders than `verify` does, so it stops just short of each limit.
 const safe_share = 0.999
 
-// One sample exposure. Its risk and allowance are on the scale of its terms.
+// One sample exposure. Its risk and allowance are on the scale of its terms, which depends on the
+// caller's units, so they can't be compared with another aim's.
 pub data Aim { terms: List<Term>, risk: F64, allowance: F64 }
+
+// The risk as a share of the largest amount, which is less for a closer hedge.
+pub fn Aim.unhedged_share(self) -> F64 {
+  largest = @terms.map(term => term.weight.abs()).max() else return 1.0
+  @risk / largest
+}
 
 pub data Goal { original: read Table, aims: List<Aim>, entry_allowance: F64 }
 
