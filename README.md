@@ -46,7 +46,9 @@ On the next day, pass `encoded.restored` as the last argument of `encode`, and l
 - `guarantee` protects every exposure, as the next section says. There's none unless you set it.
 - `risk_floor` is an amount by which any risk may move, and is 0 unless you set it. A nearly perfect hedge needs it, because a restored correlation is only good to about 1e-7. A thousandth of the hedge's largest amount is usually enough.
 
-An impossible original can't come back closer than the nearest valid table. **If some valid table is within 90% of each tolerance, expect `encode` to succeed,** unless a guarantee is in the way. Three series with every correlation -1 are 0.5 from a valid table, so they need a `correlation` of 0.56. With less room than that, it may fail though an answer exists. It may also fail near the format's precision: for a `correlation` under 1e-6, or a risk that may move by less than 1e-5 of its exposure's largest amount. A nearly perfect hedge, whose risk is under a hundredth of that amount, has to be free to move by a thousandth of it, and may need more if it holds hundreds of series.
+A risk in the original table counts as 0 if it's at most 1e-7 of the sum of the exposure's amounts, ignoring their signs, after those for one series are added. That much is only noise, as when floats leave a peg at 0.9999999999999998. `risk` on the original returns 0 for it, and as a sample it's a perfect hedge, which with no floor has to come back as exactly 0. A guarantee and its ranges are about the risk before it's counted as 0.
+
+An impossible original can't come back closer than the nearest valid table. **If some valid table is within 90% of each tolerance, expect `encode` to succeed,** in any order of the samples, unless a guarantee is in the way. Three series with every correlation -1 are 0.5 from a valid table, so they need a `correlation` of 0.56. With less room than that, it may fail though an answer exists. It may also fail near the format's precision: for a `correlation` under 1e-6, or a risk that may move by less than 1e-5 of its exposure's largest amount. A nearly perfect hedge, whose risk is under a hundredth of that amount, has to be free to move by a thousandth of it, and may need more if it holds hundreds of series.
 
 When it can't meet the tolerance, the `Problem` says what's in the way:
 - `:correlation_missed` means that `correlation` couldn't be met even with no exposures. The pair is just one of those that missed.
@@ -94,8 +96,9 @@ euro,0.24,0.22,1.00
 
 - Every line ends with a line feed. A name that holds a comma, a double quote, a carriage return or a line feed is quoted, and its own quotes are doubled. Other names are written as they are, so a spreadsheet may run one that starts with `=` as a formula.
 - Each entry is rounded to the nearest, with a tie going away from zero, and a zero has no sign.
-- **The text never gives a negative variance.** Where the nearest entries would, some are moved until it doesn't. So 0.996, 0.9 and 0.86 are written as 0.99, 0.90 and 0.86. The search finds a close table, though not always the closest. A spreadsheet's own rounding can still put a perfect hedge's variance a hair below 0.
+- **The text never gives a negative variance.** Where the nearest entries would, some are moved until it doesn't. So 0.996, 0.9 and 0.86 are written as 0.99, 0.90 and 0.86. Nearly pegged series, such as the months of a forward curve, may be given one row between them, so that their spreads show no risk. A spreadsheet's own rounding can still put a perfect hedge's variance a hair below 0.
 - `footnote` is the most by which an entry differs from its restored correlation. It's at most about half of the last decimal, unless entries had to be moved. **If it's too large, ask for more decimals,** which never makes it larger. Round it up if you shorten it.
+- **With n series, a moved entry can still be off by up to about 1 + 0.75 √n in the last decimal.** With two decimals, that's 0.04 for 16 series, 0.085 for 100 and 0.25 for 1,000. Only tables with a few factors and no variation of their own come near that. Two forward curves of 60 months are within 0.011, and four smooth families of 100 series within 0.05. The search finds a close table, though not always the closest.
 - The tolerance and any guarantee apply before this rounding, and not to the text. A close hedge's risk can move a lot with two decimals.
 
 The more series and close hedges a table has, the more decimals it needs. These are the footnotes for the made-up market below, at 1% and 0.1:
@@ -103,10 +106,10 @@ The more series and close hedges a table has, the more decimals it needs. These 
 | Series | 1 decimal | 2 decimals | 4 decimals | With a guarantee: 2 decimals | 4 decimals |
 |-:|-:|-:|-:|-:|-:|
 | 60 | 0.13 | 0.005 | 0.00005 | 0.005 | 0.00005 |
-| 200 | 0.78 | 0.005 | 0.00005 | 0.0061 | 0.00005 |
-| 1,000 | 0.92 | 0.0054 | 0.00005 | 0.045 | 0.00023 |
+| 200 | 0.43 | 0.005 | 0.00005 | 0.0061 | 0.00005 |
+| 1,000 | 0.63 | 0.0054 | 0.00005 | 0.045 | 0.00023 |
 
-Writing 200 series takes about 5 ms, and 1,000 under half a second. If entries have to be moved, it takes about 0.15 s and 20 s. The slowest that was tried took 75 s, for 1,000 series with only three factors, at 9 decimals.
+Writing 200 series takes about 5 ms, and 1,000 under half a second. If entries have to be moved, it takes about 0.25 s and 20 s. The slowest that were tried took about a minute, for 1,000 series with only three factors.
 
 ## Size and speed
 These are from bench/main.stet, on one core, for a made-up market with a 250-day window and 60 sample exposures. Real tables will differ.
@@ -132,7 +135,7 @@ With a guarantee of share 0.05 and floor 0.001, at 1% and 0.1:
 
 A guarantee costs the cube of the number of series. The slowest valid table that was tried, with as many days as series, took 0.12 s with 200 and 33 s with 1,000.
 
-An impossible table with a tight tolerance is slower and larger, as it may need a factor for most series. Encoding or refusing one took up to 8 s with 200 series, and up to 5 minutes with 1,000. A refusal takes several searches, to find what's in the way. Close hedges with almost no room can take ten times as long, since a search may then use all of its rounds.
+An impossible table with a tight tolerance is slower and larger, as it may need a factor for most series. Encoding or refusing one took up to 8 s with 200 series, and up to 5 minutes with 1,000. A refusal takes several searches, to find what's in the way. Close hedges with almost no room can take ten times as long, since a search may then use all of its rounds. Forward curves with one stale correlation, whose spreads and butterflies are samples, took 0.15 s with 72 series and 3 minutes with 1,000.
 
 ## How sure it is
 **Proved,** for every restored table:
@@ -150,7 +153,7 @@ An impossible table with a tight tolerance is slower and larger, as it may need 
 - `to_csv` refuses just the counts of decimals outside 1 to 9.
 - The numbers for the text are symmetric, with ones on the diagonal, and none is further from its restored correlation than the footnote says. Some entry is that far, but for the footnote's own rounding.
 - Asking for more decimals never gives a larger footnote.
-- The numbers are the nearest decimals, with ties away from zero, whenever those pass the check for negative variances. Otherwise nothing is proved about how close they are.
+- The numbers are the nearest decimals, with ties away from zero, whenever those pass the check for negative variances. Otherwise no limit on the footnote is proved.
 
 The proofs about entries and footnotes use whole numbers divided by 2^52, and take it as known that an F64 holds those exactly.
 
@@ -168,12 +171,12 @@ If `to_csv` succeeds:
 - For the text, tests compare the check with exact arithmetic. A table with a perfect hedge could fool it about once in 10^18 times, and then only by a variance that's too small for floats to tell from 0.
 
 **Also only tested:**
-- That `risk` gives the exposure's standard deviation, on both original and restored tables. Tests compare it with plain sums.
+- That `risk` gives the exposure's standard deviation, on both original and restored tables. Tests compare it with plain sums, and try both sides of the limit on noise.
 - That a range's ends follow their formulas, and that `verify` refuses no sample or correlation that's within tolerance.
 - That the text spells its numbers correctly, and that each name heads its own row and column. Tests read it back with another package's reader.
 - That `to_csv` ends and doesn't panic.
-- That moved entries stay close. They don't always: REVIEWS.md has a table whose text is ten times further off than it has to be.
-- That encoding succeeds when it should, with a guarantee or without. The rule of 90% is tested on generated tables of 3 to 10 series with up to 12 exposures, including close hedges.
+- That moved entries stay within the limit above. It's tested on drawn tables of up to 100 series with few factors, and tighter limits are tested on drawn curves and on markets of up to 600 series.
+- That encoding succeeds when it should, with a guarantee or without. The rule of 90% is tested on generated tables of 3 to 10 series with up to 12 exposures, including close hedges, and on spoiled curves of up to 50 series with their spreads and butterflies in any order.
 - That encoding ends, doesn't panic, makes small tables, reuses yesterday's vectors and names what's in the way.
 - That old bytes can still be read. tests/version_1/ holds tables in version 1 of the format, which have to decode to the same names and entries, bit for bit. tests/version_2.tests does the same for a guarantee.
 - That damaged bytes and the wrong yesterday are refused, including damage to the guarantee. That rests on a CRC-32 and a 64-bit fingerprint, which catch accidents and not forgery. Forged bytes can also make `decode` use about 15,000 times their size in memory.

@@ -1,5 +1,7 @@
 # Reviews
 
+All three bugs below have since been fixed, and their inputs are in the tests. So has the peg that was refused for being a hair under 1.
+
 ## 2027-01-09, second review, at 67d1a4b
 Two bugs were found. The first review's bug, further down, is still open.
 

@@ -101,8 +101,8 @@ pub fn Table.risk(self, exposure: Exposure) -> F64 fails Problem {
   weights.risk(@variance_of(weights) else fail :negative_variance(exposure.name))
 }
 
-// Returns none if the variance is negative. The sums are exact, since a good hedge's variance is a
-// small difference of large terms.
+// Returns none if the variance is negative, and 0 if it's only noise. The sums are exact, since a
+// good hedge's variance is a small difference of large terms.
 internal fn Table.variance_of(self, weights: Weights) -> F64? {
   amounts = weights.terms.map(term => term.weight)
   var entries = List.filled(amounts.size, 0.0), total = math.ExactSum.new()
