@@ -135,14 +135,8 @@ pub fn DecimalTable.scaled_distance_from(self, restored: PackedTable) -> Int {
 
   var most = 0
   for row in 0..@size() {
-    invariant @reaches(restored, most)
-
     for column in 0..@size() {
       invariant @reaches(restored, most)
-      invariant every i in 0..row {
-        every j in 0..@size() { @is_within(restored, i, j, most) }
-      }
-
       invariant every j in 0..column { @is_within(restored, row, j, most) }
 
       most = max(most, gap(@entry(row, column), @one(), restored.scaled_entry(row, column)))
@@ -203,12 +197,6 @@ proof fn nearest_entry_is_closest(
   // The other entry is a whole number of the finer steps too.
   (one, coarse) = (steps_in_one(places), steps_in_one(fewer))
   ratio = one / coarse
-  prove ratio >= 1 and one == ratio * coarse by {
-    cases places
-    cases fewer
-  }
-
-  prove excess(other * ratio, one, scaled) == ratio * excess(other, coarse, scaled)
-  prove excess(other * ratio, one, scaled).abs() <= distance * one
+  prove ratio >= 1 and one == ratio * coarse
   prove excess(steps, one, scaled).abs() <= excess(other * ratio, one, scaled).abs()
 }

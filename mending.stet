@@ -43,11 +43,11 @@ pub fn valid_near(restored: PackedTable, places: Places) -> DecimalTable {
 
   var best = searched(restored, places)
   for fewer in reverse 1..places {
+    // The best so far is as close as any search with more places than these.
     invariant best.places <= places
-    invariant searched(restored, best.places) returns _
-    invariant identical(best, searched(restored, best.places))
     invariant no_search_beats(best.scaled_distance_from(restored), restored, fewer, places)
 
+    // Nothing with this many places, or fewer, is closer than their nearest decimals.
     proof no_search_beats_nearest(restored, fewer)
     least = best.scaled_distance_from(restored)
     if least <= DecimalTable.nearest(restored, fewer).scaled_distance_from(restored) { break }
