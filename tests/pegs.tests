@@ -106,3 +106,10 @@ test "a hedge of one series with two that are pegged to it has no risk either" {
   both = Exposure { name: "both", amounts: [("s1", 2e6), ("s2", -1e6), ("s3", -1e6)] }
   expect round_trip(names_for(4), rows, [both], each(everyday, guaranteed)).risk(both) == 0.0
 }
+
+// Its risk counts as 0, but no valid table gives it less than the difference of its amounts.
+test "a peg's hedge whose amounts differ by a trace needs a floor" {
+  uneven = Exposure { name: "uneven", amounts: [("euro", 1e6), ("krone", -999_999.9)] }
+  expect encode(pegged_at(1.0), [uneven], everyday) fails :risk_missed("uneven")
+  expect encode(pegged_at(1.0), [uneven], Tolerance { ..everyday, risk_floor: 1.0 }) succeeds
+}
