@@ -113,3 +113,12 @@ test "a peg's hedge whose amounts differ by a trace needs a floor" {
   expect encode(pegged_at(1.0), [uneven], everyday) fails :risk_missed("uneven")
   expect encode(pegged_at(1.0), [uneven], Tolerance { ..everyday, risk_floor: 1.0 }) succeeds
 }
+
+// The limit on noise is about 0.2 for these amounts.
+test "a small risk counts as 0 in the original, and never in the restored table" {
+  source = Table.new(["euro", "krone"], [[1.0, 1.0], [1.0, 1.0]])
+  restored = encode(source, [], Tolerance { risk: 0.0, correlation: 0.0 }).restored
+  uneven = Exposure { name: "uneven", amounts: [("euro", 1e6), ("krone", -999_999.9)] }
+  expect source.risk(uneven) == 0.0
+  expect restored.risk(uneven).to_fixed(6) == "0.100000"
+}
