@@ -4,8 +4,9 @@
 // repeated until none is (Kaczmarz's method). So vectors that are already good enough stay put.
 
 import math
-import ./directions { Directions, add_scaled }
+import ./directions { Directions }
 import ./goal { Aim, Goal }
+import ./matrix { Matrix, add_scaled }
 import ./rounding
 
 // A miss may use a share of its allowance, and the rest is left for rounding. The share grows with
@@ -93,7 +94,7 @@ fn correct_all(edit directions: Directions, goal: Goal, take misses: Misses) -> 
   misses
 }
 
-simd fn correct_entries(edit vectors: [List<F64>], goal: Goal, edit misses: Misses) {
+simd fn correct_entries(edit vectors: Matrix, goal: Goal, edit misses: Misses) {
   for i in 0..vectors.size {
     entries = goal.original.row(i)
     for j in 0..i {

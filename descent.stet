@@ -1,9 +1,7 @@
 // Walks downhill to a point that's good enough, and learns how the ground bends from its last few
 // steps (the L-BFGS method).
 
-import math
-import ./directions { add_scaled }
-import ./limits { Matrix }
+import ./matrix { Matrix, dot, minus, plus }
 
 // More steps than this take longer to go through than they save.
 const remembered = 12
@@ -40,7 +38,7 @@ pub fn descend(take start: Matrix, max_wait: Int, survey: fn(Matrix) -> Ground) 
       ahead = survey(next)
     }
 
-    (move, bend) = (plus(next, point, -1.0), plus(ahead.slope, ground.slope, -1.0))
+    (move, bend) = (minus(next, point), minus(ahead.slope, ground.slope))
     curvature = dot(move, bend)
     if curvature > 0.0 { steps.push(Step { move, bend, curvature }) }
     if steps.size > remembered { _ = steps.remove(0) }
@@ -68,11 +66,4 @@ simd fn way_down(slope: Matrix, steps: [Step]) -> Matrix {
   }
 
   way
-}
-
-fn dot(a: Matrix, b: Matrix) -> F64 { math.sum_of_pairs(a, b, (x, y) => math.dot(x, y)) }
-
-simd fn plus(take a: Matrix, b: Matrix, scale: F64) -> Matrix {
-  for at, edit row in a { add_scaled(edit row, b[at], scale) }
-  a
 }

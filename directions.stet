@@ -2,12 +2,13 @@
 
 import math
 import ./exposure { Term }
+import ./matrix { Matrix, add_scaled }
 import ./packed { Vector, unit }
 
 // Every vector has one loading for each factor.
-pub data Directions { factors: Size, vectors: List<List<F64>> }
+pub data Directions { factors: Size, vectors: Matrix }
 
-pub fn Directions.new(take vectors: List<List<F64>>) -> Directions {
+pub fn Directions.new(take vectors: Matrix) -> Directions {
   Directions { factors: vectors.first()?.size else 0, vectors }
 }
 
@@ -59,10 +60,4 @@ pub simd fn Directions.measure(self, terms: [Term]) -> Reading {
 
   risk = (own + math.dot(totals, totals)).sqrt()
   Reading { totals, risk }
-}
-
-pub inline fn add_scaled(edit to: [F64], from: [F64], scale: F64) {
-  require to.size == from.size
-
-  for at in 0..to.size { to[at] += scale * from[at] }
 }

@@ -2,6 +2,7 @@
 // gives no negative variance.
 
 import math
+import ./matrix { Matrix }
 
 // What's left between two axes is ignored below this, which is far finer than a loading's step.
 const negligible = 1e-11
@@ -10,7 +11,7 @@ const negligible = 1e-11
 const max_sweeps = 40
 
 // Unit axes at right angles, and for each, how far the last matrix stretches it.
-pub type Eigen { axes: List<List<F64>>, values: List<F64> }
+pub type Eigen { axes: Matrix, values: List<F64> }
 
 pub fn Eigen.new(size: Size) -> Eigen {
   axes = List.filled_by(size, i => List.filled_by(size, j => if i == j { 1.0 } else { 0.0 }))
@@ -18,7 +19,7 @@ pub fn Eigen.new(size: Size) -> Eigen {
 }
 
 // Turns the axes until they're the matrix's own. That's quicker if the last matrix was similar.
-pub simd fn Eigen.align(edit self, matrix: [List<F64>]) {
+pub simd fn Eigen.align(edit self, matrix: Matrix) {
   var images = @axes.map(axis => matrix.map(row => math.dot(row, axis)))
   for at, axis in @axes { @values[at] = math.dot(images[at], axis) }
 
@@ -56,13 +57,11 @@ inline fn turn(edit a: [F64], edit b: [F64], tangent: F64) {
 
 // Each returns a vector for each row, with the largest factor first. The matrix is the dot products
 // of the positive vectors, less those of the negative ones.
-pub fn Eigen.positive_vectors(self) -> List<List<F64>> { @vectors_for(@values) }
+pub fn Eigen.positive_vectors(self) -> Matrix { @vectors_for(@values) }
 
-pub fn Eigen.negative_vectors(self) -> List<List<F64>> {
-  @vectors_for(@values.map(value => -value))
-}
+pub fn Eigen.negative_vectors(self) -> Matrix { @vectors_for(@values.map(value => -value)) }
 
-fn Eigen.vectors_for(self, values: [F64]) -> List<List<F64>> {
+fn Eigen.vectors_for(self, values: [F64]) -> Matrix {
   var kept = List.filled_by(values.size, at => at).filter(at => values[at] > 0.0)
   kept.sort_by(at => -values[at])
   List.filled_by(@axes.size, row => kept.map(at => values[at].sqrt() * @axes[at][row]))

@@ -1,10 +1,7 @@
 import random
+import ./matrix { products }
 
-fn products(vectors: [List<F64>]) -> List<List<F64>> {
-  vectors.map(a => vectors.map(b => math.dot(a, b)))
-}
-
-fn expect_near(found: [List<F64>], expected: [List<F64>]) {
+fn expect_near(found: Matrix, expected: Matrix) {
   for i, row in expected {
     for j, entry in row { expect found[i][j].is_near(entry, 1e-9) }
   }

@@ -2,8 +2,9 @@
 
 import math
 import ./adjusting
-import ./directions { Directions, add_scaled }
+import ./directions { Directions }
 import ./goal { Goal }
+import ./matrix { Matrix, add_scaled, zeros }
 import ./original { Table }
 
 // A new factor only has to be roughly right, since `adjust` and later factors take up the slack.
@@ -32,13 +33,13 @@ pub fn fit(goal: Goal, take start: Directions, max_factors: Size) -> Directions?
 
 // What the factors so far leave unexplained.
 type Residual {
-  correlations: List<List<F64>>,  // Its diagonal is 0, since own variation makes up any difference.
+  correlations: Matrix,  // Its diagonal is 0, since own variation makes up any difference.
   own_variances: List<F64>,
 }
 
 simd fn Residual.new(original: Table, directions: Directions) -> Residual {
   vectors = directions.vectors
-  var correlations = List.filled(vectors.size, List.filled(vectors.size, 0.0))
+  var correlations = zeros(vectors.size)
   for i, vector in vectors {
     for j, entry in original.row(i)[..i] {
       left = entry - math.dot(vector, vectors[j])

@@ -1,8 +1,8 @@
 // What the encoder aims at, worked out once for all of its attempts.
 
-import math
 import ./directions { Directions }
 import ./exposure { Exposure, Term, Weights }
+import ./matrix
 import ./original { Table }
 import ./problem { Problem }
 import ./tolerance { Tolerance }
@@ -43,8 +43,7 @@ pub fn Goal.new(original: Table, exposures: [Exposure], tolerance: Tolerance) ->
 
 // Returns the table that these vectors give, with the original's names.
 pub fn Goal.table_of(self, directions: Directions) -> Table {
-  vectors = directions.vectors
-  var rows = vectors.map(a => vectors.map(b => math.dot(a, b)))
+  var rows = matrix.products(directions.vectors)
   for at, edit row in rows { row[at] = 1.0 }
   Table.new(@original.names(), rows) catch _ { panic("no vector is longer than 1") }
 }

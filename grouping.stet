@@ -4,7 +4,7 @@
 // of shared rows is valid if that of its groups is, which has far fewer entries to round.
 
 import ./decimals { DecimalTable }
-import ./limits { Matrix }
+import ./matrix { Matrix }
 
 pub type Groups { members: List<Member>, pub readonly count: Size }
 

@@ -1,9 +1,10 @@
 // How much rounding a guarantee leaves room for, in each of a table's vectors.
 
 import math
-import ./directions { Directions, add_scaled }
+import ./directions { Directions }
 import ./guarantee { Guarantee }
 import ./margins { Margin, Margins }
+import ./matrix { Matrix, add_scaled }
 import ./original { Table }
 
 pub type Headroom {
@@ -45,13 +46,13 @@ pub fn Headroom.used_by(self, row: Size, rounded: [F64], target: [F64]) -> F64 {
   own * @tightness[row] + (distance_squared * @tightness[row] / (2.0 * @margins.share)).sqrt()
 }
 
-fn root_for(margin: Margin, original: Table, directions: Directions) -> List<List<F64>>? {
+fn root_for(margin: Margin, original: Table, directions: Directions) -> Matrix? {
   margin.root(original, (i, j) => math.dot(directions.vectors[i], directions.vectors[j]))
 }
 
 // Adds the diagonal of the inverse of the matrix that has this root.
-simd fn add_inverse_diagonal(edit totals: [F64], root: [List<F64>]) {
-  var inverse = List<List<F64>>()
+simd fn add_inverse_diagonal(edit totals: [F64], root: Matrix) {
+  var inverse = Matrix()
   for i, entries in root {
     var row = List.filled(i + 1, 0.0)
     for j, earlier in inverse {

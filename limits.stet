@@ -5,10 +5,9 @@
 import math
 import ./exposure { Term }
 import ./goal { Aim, Goal }
+import ./matrix { Matrix, zeros }
 import ./original { Table }
 import ./packed { unit }
-
-pub type Matrix = List<List<F64>>
 
 // Each call of `nearest` carries on from the last one's pulls, so a few passes are enough.
 const passes = 4
@@ -52,8 +51,6 @@ pub fn Limits.new(goal: Goal, share: F64) -> Limits? {
   size = goal.original.size()
   Limits { original: goal.original, entry_allowance, bands, pulled: zeros(size) }
 }
-
-pub fn zeros(size: Size) -> Matrix { List.filled(size, List.filled(size, 0.0)) }
 
 // Returns none if no correlation affects the risk, as when it holds just one series.
 fn Band.new(aim: Aim, share: F64) -> Band? {

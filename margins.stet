@@ -14,6 +14,7 @@ part margins_proofs
 
 import math
 import ./guarantee { Guarantee }
+import ./matrix { Matrix }
 import ./original { Table }
 import ./packed { PackedTable }
 
@@ -78,17 +79,13 @@ pub fn Margins.that_hold(
 
 // Returns the lower triangle of the root of the margin's matrix, or none if some exposure's margin
 // may be negative. `restored` gives the entries below the diagonal.
-pub simd fn Margin.root(
-  self,
-  original: Table,
-  restored: fn(Size, Size) -> F64,
-) -> List<List<F64>>? {
+pub simd fn Margin.root(self, original: Table, restored: fn(Size, Size) -> F64) -> Matrix? {
   // With n series, rounding here moves a margin by under (n + 1) n / 2 epsilons of the weights
   // (Demmel's bound). Four times that is held back, to cover rounding in the weights too.
   weights = @original.abs() + @restored.abs() + @size
   reserve = 2.0 * F64(original.size() + 4).powi(2) * F64.epsilon() * weights
 
-  var root = List<List<F64>>()
+  var root = Matrix()
   for i in 0..original.size() {
     entries = original.row(i)
     var row = List<F64>()

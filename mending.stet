@@ -8,7 +8,7 @@ import math
 import ./carrying
 import ./decimals { DecimalTable, Places, steps_in_one }
 import ./grouping { Groups }
-import ./limits { Matrix }
+import ./matrix { Matrix }
 import ./packed { PackedTable }
 import ./validity
 

@@ -9,12 +9,12 @@
 // vectors don't, so it finishes by settling the vectors of the table that it has reached. Along a
 // curve of close hedges both stall, and then it steers the vectors instead.
 
-import math
 import ./adjusting
 import ./directions { Directions }
 import ./eigen { Eigen }
 import ./goal { Goal }
-import ./limits { Limits, Matrix, zeros }
+import ./limits { Limits }
+import ./matrix { Matrix, minus, plus, products, zeros }
 import ./original { Table }
 import ./rounding
 import ./steering
@@ -115,14 +115,4 @@ pub fn nearest_valid(original: Table) -> Directions {
   var eigen = Eigen.new(original.size())
   eigen.align(List.filled_by(original.size(), row => copy original.row(row)))
   Directions.new(eigen.positive_vectors()).with_length_one()
-}
-
-fn products(vectors: [List<F64>]) -> Matrix { vectors.map(a => vectors.map(b => math.dot(a, b))) }
-
-fn plus(a: Matrix, b: Matrix) -> Matrix {
-  List.filled_by(a.size, i => List.filled_by(a.size, j => a[i][j] + b[i][j]))
-}
-
-fn minus(a: Matrix, b: Matrix) -> Matrix {
-  List.filled_by(a.size, i => List.filled_by(a.size, j => a[i][j] - b[i][j]))
 }

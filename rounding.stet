@@ -6,9 +6,10 @@
 
 import math
 import ./archive { Change, Code, Level }
-import ./directions { Directions, add_scaled, as_floats }
+import ./directions { Directions, as_floats }
 import ./goal { Aim, Goal }
 import ./headroom { Headroom }
+import ./matrix { add_scaled }
 import ./packed { Vector, factor_count, unit, unit_squared }
 
 // Returns changes that take the bases toward the targets, none of which may be longer than 1, and

@@ -8,9 +8,9 @@
 import math
 import ./cholesky
 import ./descent { Ground }
-import ./directions { Directions, add_scaled }
+import ./directions { Directions }
 import ./goal { Goal }
-import ./limits { Matrix }
+import ./matrix { Matrix, add_scaled }
 import ./stiffness { Stiffness }
 
 // Misses are measured from the first of these shares of each allowance, and it stops once all are

@@ -6,9 +6,8 @@
 
 import math
 import ./cholesky
-import ./directions { add_scaled }
 import ./goal { Aim, Goal }
-import ./limits { Matrix }
+import ./matrix { Matrix, add_scaled }
 
 // The lower triangle of the root of a matrix that has a row for each series.
 pub type Stiffness { root: Matrix }

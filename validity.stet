@@ -6,6 +6,7 @@
 
 import ./cholesky
 import ./decimals { DecimalTable }
+import ./matrix { Matrix }
 
 // Whole numbers are kept as remainders of this prime, or they'd grow to thousands of digits.
 const prime = (1 << 61) - 1
@@ -20,7 +21,7 @@ pub fn is_valid(rounded: DecimalTable) -> Bool {
   reserve = 2.0 * F64(rounded.size() + 4).powi(2) * F64.epsilon() * F64(rounded.one())
   if root(rounded, reserve) is none { return false }
 
-  var lower = List<List<F64>>(), independent = List<Size>(), others = List<Size>()
+  var lower = Matrix(), independent = List<Size>(), others = List<Size>()
   for row in 0..rounded.size() {
     entries = independent.map(column => F64(rounded.entry(row, column)))
     if cholesky.add_row(edit lower, entries, F64(rounded.one()) - reserve) {
@@ -35,8 +36,8 @@ pub fn is_valid(rounded: DecimalTable) -> Bool {
 
 // Returns the lower triangle of the table's root, once `lift` steps are added to its diagonal, or
 // none if it has no root.
-pub fn root(rounded: DecimalTable, lift: F64) -> List<List<F64>>? {
-  var lower = List<List<F64>>()
+pub fn root(rounded: DecimalTable, lift: F64) -> Matrix? {
+  var lower = Matrix()
   for entries in rounded.below {
     if not cholesky.add_row(
       edit lower,
