@@ -2,7 +2,6 @@
 
 import math
 import ./directions { Directions }
-import ./matrix { Matrix }
 import ./original { Table }
 
 // Variance below this is rounding error, and dividing by its root would only magnify noise.
@@ -40,18 +39,4 @@ pub simd fn exact_vectors(original: Table, order: [Size] = []) -> Directions {
   }
 
   Directions { factors, vectors }
-}
-
-// Adds a series to a root, or returns false if the earlier ones leave it no variance of its own.
-pub simd fn add_row(edit lower: Matrix, entries: [F64], variance: F64) -> Bool {
-  var row = List<F64>()
-  for at, earlier in lower {
-    row.push((entries[at] - math.dot(row, earlier[..at])) / earlier[at])
-  }
-
-  left = variance - math.dot(row, row)
-  if not (left > 0.0) { return false }
-  row.push(left.sqrt())
-  lower.push(row)
-  true
 }

@@ -4,8 +4,9 @@ import math
 import ./directions { Directions }
 import ./guarantee { Guarantee }
 import ./margins { Margin, Margins }
-import ./matrix { Matrix, add_scaled }
+import ./matrix { Matrix }
 import ./original { Table }
+import ./roots
 
 pub type Headroom {
   original: read Table,
@@ -25,7 +26,7 @@ pub fn Headroom.new(original: Table, guarantee: Guarantee, targets: Directions) 
   )
   var tightness = List.filled(original.size(), 0.0)
   for margin in [margins.rising, margins.falling] {
-    add_inverse_diagonal(edit tightness, try root_for(margin, original, targets))
+    roots.add_inverse_diagonal(edit tightness, try root_for(margin, original, targets))
   }
 
   Headroom { original, margins, tightness }
@@ -48,19 +49,4 @@ pub fn Headroom.used_by(self, row: Size, rounded: [F64], target: [F64]) -> F64 {
 
 fn root_for(margin: Margin, original: Table, directions: Directions) -> Matrix? {
   margin.root(original, (i, j) => math.dot(directions.vectors[i], directions.vectors[j]))
-}
-
-// Adds the diagonal of the inverse of the matrix that has this root.
-simd fn add_inverse_diagonal(edit totals: [F64], root: Matrix) {
-  var inverse = Matrix()
-  for i, entries in root {
-    var row = List.filled(i + 1, 0.0)
-    for j, earlier in inverse {
-      add_scaled(edit row[..j + 1], earlier, -entries[j] / entries[i])
-    }
-
-    row[i] = 1.0 / entries[i]
-    for j, entry in row { totals[j] += entry * entry }
-    inverse.push(row)
-  }
 }

@@ -17,6 +17,7 @@ import ./guarantee { Guarantee }
 import ./matrix { Matrix }
 import ./original { Table }
 import ./packed { PackedTable }
+import ./roots
 
 // Nearer to 1, the restored table's weight would magnify rounding until it swamped the floor.
 const largest_share = 0.9
@@ -80,24 +81,15 @@ pub fn Margins.that_hold(
 // Returns the lower triangle of the root of the margin's matrix, or none if some exposure's margin
 // may be negative. `restored` gives the entries below the diagonal.
 pub simd fn Margin.root(self, original: Table, restored: fn(Size, Size) -> F64) -> Matrix? {
-  // With n series, rounding here moves a margin by under (n + 1) n / 2 epsilons of the weights
-  // (Demmel's bound). Four times that is held back, to cover rounding in the weights too.
-  weights = @original.abs() + @restored.abs() + @size
-  reserve = 2.0 * F64(original.size() + 4).powi(2) * F64.epsilon() * weights
+  // The reserve is wide enough to cover rounding in the weights too.
+  reserve = roots.reserve(original.size(), @original.abs() + @restored.abs() + @size)
 
   var root = Matrix()
   for i in 0..original.size() {
-    entries = original.row(i)
-    var row = List<F64>()
-    for j, earlier in root {
-      entry = @original * entries[j] + @restored * restored(i, j)
-      row.push((entry - math.dot(row, earlier[..j])) / earlier[j])
-    }
-
-    left = @original * entries[i] + @restored + @size - reserve - math.dot(row, row)
-    if not (left > 0.0) { return none }
-    row.push(left.sqrt())
-    root.push(row)
+    given = original.row(i)
+    entries = List.filled_by(i, j => @original * given[j] + @restored * restored(i, j))
+    variance = @original * given[i] + @restored + @size - reserve
+    if not roots.add_row(edit root, entries, variance) { return none }
   }
 
   root

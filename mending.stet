@@ -4,12 +4,12 @@
 // to be further off than their nearest decimals. Finding the best choice is a hard problem, so this
 // searches for a good one, and validity.stet decides what's valid. All distances are in steps.
 
-import math
 import ./carrying
 import ./decimals { DecimalTable, Places, steps_in_one }
 import ./grouping { Groups }
 import ./matrix { Matrix }
 import ./packed { PackedTable }
+import ./roots
 import ./validity
 
 // Each round of a search costs the cube of the number of series, and more of them gain little.
@@ -273,25 +273,10 @@ fn lifted_inverse(candidate: DecimalTable, edit lift: F64) -> Matrix {
   while lift > 0.01 and validity.root(candidate, lift / 2.0) is not none { lift /= 2.0 }
   loop {
     is_enough = validity.root(candidate, lift) is not none
-    if is_enough and validity.root(candidate, 2.0 * lift) is some(lower) { return inverse(lower) }
-    lift *= 2.0
-  }
-}
-
-// Takes a matrix's root, and returns the lower triangle of the matrix's inverse.
-simd fn inverse(lower: Matrix) -> Matrix {
-  // These are the columns of the root's inverse.
-  columns = List.filled_by(lower.size, j => {
-    var column = List.filled(lower.size, 0.0)
-    column[j] = 1.0 / lower[j][j]
-    for i in j + 1..lower.size {
-      column[i] = -math.dot(lower[i][j..i], column[j..i]) / lower[i][i]
+    if is_enough and validity.root(candidate, 2.0 * lift) is some(lower) {
+      return roots.inverse(lower)
     }
 
-    column
-  })
-
-  List.filled_by(lower.size, i => {
-    List.filled_by(i + 1, j => math.dot(columns[i][i..], columns[j][i..]))
-  })
+    lift *= 2.0
+  }
 }

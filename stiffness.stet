@@ -5,9 +5,9 @@
 // resistance.
 
 import math
-import ./cholesky
 import ./goal { Aim, Goal }
 import ./matrix { Matrix, add_scaled }
+import ./roots
 
 // The lower triangle of the root of a matrix that has a row for each series.
 pub type Stiffness { root: Matrix }
@@ -29,7 +29,7 @@ pub fn Stiffness.new(goal: Goal) -> Stiffness? {
 
   var root = Matrix()
   for i, entries in rows {
-    if not cholesky.add_row(edit root, entries, entries[i] + of_entries(goal)) { return none }
+    if not roots.add_row(edit root, entries, entries[i] + of_entries(goal)) { return none }
   }
 
   Stiffness { root }

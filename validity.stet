@@ -4,9 +4,9 @@
 // as a peg's hedge has a variance of exactly 0. Such a table is valid if the series that floats
 // couldn't vouch for are exactly combinations of the others, which is a question for whole numbers.
 
-import ./cholesky
 import ./decimals { DecimalTable }
 import ./matrix { Matrix }
+import ./roots
 
 // Whole numbers are kept as remainders of this prime, or they'd grow to thousands of digits.
 const prime = (1 << 61) - 1
@@ -16,15 +16,13 @@ type Remainder = Int where 0 <= it < prime
 // True means that no variance is negative. False means that one is, or that the lowest is above 0
 // but too near it for floats to tell.
 pub fn is_valid(rounded: DecimalTable) -> Bool {
-  // With n series, rounding moves a variance by under (n + 1) n / 2 epsilons (Demmel's bound). Four
-  // times that is held back.
-  reserve = 2.0 * F64(rounded.size() + 4).powi(2) * F64.epsilon() * F64(rounded.one())
+  reserve = roots.reserve(rounded.size(), F64(rounded.one()))
   if root(rounded, reserve) is none { return false }
 
   var lower = Matrix(), independent = List<Size>(), others = List<Size>()
   for row in 0..rounded.size() {
     entries = independent.map(column => F64(rounded.entry(row, column)))
-    if cholesky.add_row(edit lower, entries, F64(rounded.one()) - reserve) {
+    if roots.add_row(edit lower, entries, F64(rounded.one()) - reserve) {
       independent.push(row)
     } else {
       others.push(row)
@@ -39,13 +37,8 @@ pub fn is_valid(rounded: DecimalTable) -> Bool {
 pub fn root(rounded: DecimalTable, lift: F64) -> Matrix? {
   var lower = Matrix()
   for entries in rounded.below {
-    if not cholesky.add_row(
-      edit lower,
-      entries.map(steps => F64(steps)),
-      F64(rounded.one()) + lift,
-    ) {
-      return none
-    }
+    floats = entries.map(steps => F64(steps))
+    if not roots.add_row(edit lower, floats, F64(rounded.one()) + lift) { return none }
   }
 
   lower
