@@ -67,7 +67,7 @@ pub fn encode(
   bytes = if margins.establish(plain.restored, source, asked) {
     plain.bytes
   } else {
-    guaranteeing.pack(Goal.new(source, exposures, others), asked, yesterday)
+    guaranteeing.pack(Goal.new(source, exposures, others), asked, yesterday)?.bytes
       else fail :guarantee_missed
   }
 
@@ -86,7 +86,7 @@ fn best_effort(
   claim if succeeds { identical(decode(result.bytes, yesterday), result.restored) }
   claim if succeeds { result.restored.guarantee() is none }
 
-  read_back(encoder.pack(Goal.new(source, exposures, limits), yesterday), none, yesterday)
+  read_back(encoder.pack(Goal.new(source, exposures, limits), yesterday).bytes, none, yesterday)
 }
 
 // What's verified is what a reader of the bytes will get.

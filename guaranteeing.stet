@@ -1,17 +1,18 @@
 // Tries the ways to pack a table under a guarantee, from the cheapest on.
 //
-// A guarantee covers every hedge, so short vectors seldom do. These explain all of the table.
+// A guarantee covers every hedge, so short vectors seldom do. These explain all of a model,
+// which is the original itself, then a valid table near it, and then a repaired one. Whichever
+// model is packed, the result is held to the original.
 
 import ./adjusting
-import ./archive
 import ./cholesky
 import ./directions { Directions }
 import ./goal { Goal }
 import ./guarantee { Guarantee }
-import ./headroom { Headroom }
 import ./margins
 import ./original { Table }
-import ./packed { PackedTable, Vector, factor_count }
+import ./packed { PackedTable }
+import ./packing { Bases, Packing }
 import ./pegs
 import ./repairing
 import ./rounding
@@ -22,79 +23,63 @@ const split_parts = 6
 // If settling takes longer than this, a whole repair does better.
 const settling_wait = 16
 
-// Returns bytes whose vectors meet both the goal and the guarantee, or none if it finds none.
-pub fn pack(goal: Goal, guarantee: Guarantee, yesterday: PackedTable) -> List<u8>? {
+// What every attempt shares.
+type Request { goal: read Goal, guarantee: Guarantee, yesterday: Bases }
+
+// Returns a packing that meets both the goal and the guarantee, or none if it finds none.
+pub fn pack(goal: Goal, guarantee: Guarantee, yesterday: PackedTable) -> Packing? {
   if not margins.could_establish(goal.original, guarantee) { return none }
-  exact = cholesky.exact_vectors(goal.original)
-  if like(goal.original, exact, goal, guarantee, yesterday) is some(bytes) { return bytes }
 
-  // The original may be impossible, or its diagonal may be a little off 1. Settling can't reach a
-  // limit of 0, which rounding can for a peg, so the nearest table is tried even if it gives up.
-  var near = repairing.nearest_valid(goal.original), settled = copy near
-  if adjusting.settle(edit settled, goal, settling_wait, :split) { near = settled }
-  if like(goal.table_of(near), near, goal, guarantee, yesterday) is some(bytes) { return bytes }
-
-  repaired =
-    try repairing.repair(goal, repairing.round_limit(goal.original.size()), steers_early: false)
-  like(goal.table_of(repaired), repaired, goal, guarantee, yesterday)
+  request = Request { goal, guarantee, yesterday: Bases.new(goal, yesterday) }
+  request.from_original() else request.from_nearest_valid() else request.from_repair()
 }
 
-// Packs a model of the original, given as both entries and vectors. It's still held to the
-// original.
-fn like(
-  model: Table,
-  vectors: Directions,
-  goal: Goal,
-  guarantee: Guarantee,
-  yesterday: PackedTable,
-) -> List<u8>? {
-  if in_yesterdays_order(model, goal, guarantee, yesterday) is some(bytes) { return bytes }
-
-  // A sample may need more than rounding keeps, as a perfect hedge with no floor does.
-  joined = pegs.joined(vectors, goal)
-  alone(goal, guarantee, vectors)
-    else alone(goal, guarantee, rounding.with_full_length(joined))
-    else alone(goal, guarantee, finest(joined))
+fn Request.from_original(self) -> Packing? {
+  @from_model(@goal.original, cholesky.exact_vectors(@goal.original))
 }
 
-fn finest(targets: Directions) -> Directions {
-  rounding.with_full_length(rounding.split_finely(targets, split_parts))
+// The original may be impossible, or its diagonal may be a little off 1. Settling can't reach a
+// limit of 0, which rounding can for a peg, so the nearest table is tried even if it gives up.
+fn Request.from_nearest_valid(self) -> Packing? {
+  var near = repairing.nearest_valid(@goal.original), settled = copy near
+  if adjusting.settle(edit settled, @goal, settling_wait, :split) { near = settled }
+  @from_model(@goal.table_of(near), near)
 }
 
-fn in_yesterdays_order(
-  model: Table,
-  goal: Goal,
-  guarantee: Guarantee,
-  yesterday: PackedTable,
-) -> List<u8>? {
-  old_rows = goal.original.names().map(name => yesterday.row_of(name))
-  bases = old_rows.map(row => if row is some(at) { yesterday.vectors[at] } else { Vector.zero() })
+fn Request.from_repair(self) -> Packing? {
+  max_rounds = repairing.round_limit(@goal.original.size())
+  repaired = try repairing.repair(@goal, max_rounds, steers_early: false)
+  @from_model(@goal.table_of(repaired), repaired)
+}
 
+// The model is given as both entries and vectors.
+fn Request.from_model(self, model: Table, vectors: Directions) -> Packing? {
+  @in_yesterdays_order(model) else @standing_alone(vectors) else @with_extra_factors(vectors)
+}
+
+// Returns the smaller of a packing that stands alone and one that builds on yesterday's vectors.
+fn Request.in_yesterdays_order(self, model: Table) -> Packing? {
   // Cholesky's method ends each vector at its own factor, so their sizes give yesterday's order. In
   // the same order, today's vectors come out close to them. New series go last.
-  rows = List.filled_by(bases.size, row => Size(row))
-  order = rows.sorted_by(row => (old_rows[row] is none, bases[row].loadings.size))
+  rows = List.filled_by(model.size(), row => Size(row))
+  order = rows.sorted_by(row => (@yesterday.is_new[row], @yesterday.vectors[row].loadings.size))
   targets = cholesky.exact_vectors(model, order)
-  fresh = alone(goal, guarantee, targets)
-  if old_rows.all(row => row is none) { return fresh }
+  fresh = @standing_alone(targets)
+  if @yesterday.are_all_new() { return fresh }
 
-  reusing = rounded(goal, guarantee, targets.padded_to(factor_count(bases)), bases, yesterday)
-  [fresh, reusing].filter_map(bytes => bytes).min_by(bytes => bytes.size)
+  padded = targets.padded_to(@yesterday.factor_count())
+  reusing = Packing.guaranteed(@goal, @guarantee, padded, @yesterday)
+  if fresh is some(packing) { packing.or_better(reusing) } else { reusing }
 }
 
-fn alone(goal: Goal, guarantee: Guarantee, targets: Directions) -> List<u8>? {
-  zeros = List.filled(goal.original.size(), Vector.zero())
-  rounded(goal, guarantee, targets, zeros, PackedTable.empty())
+// A sample may need more than rounding keeps, as a perfect hedge with no floor does. This fills
+// each vector out to a length of 1, and if that isn't enough, splits its factors first.
+fn Request.with_extra_factors(self, vectors: Directions) -> Packing? {
+  joined = pegs.joined(vectors, @goal)
+  @standing_alone(rounding.with_full_length(joined))
+    else @standing_alone(rounding.with_full_length(rounding.split_finely(joined, split_parts)))
 }
 
-fn rounded(
-  goal: Goal,
-  guarantee: Guarantee,
-  targets: Directions,
-  bases: [Vector],
-  yesterday: PackedTable,
-) -> List<u8>? {
-  headroom = try Headroom.new(goal.original, guarantee, targets)
-  (changes, is_within_tolerance) = rounding.round(goal, targets, bases, headroom)
-  if is_within_tolerance { archive.write(goal.original.names(), changes, yesterday) } else { none }
+fn Request.standing_alone(self, targets: Directions) -> Packing? {
+  Packing.guaranteed(@goal, @guarantee, targets, Bases.zero(@goal))
 }
