@@ -7,6 +7,7 @@ import math
 import ./directions { Directions }
 import ./goal { Aim, Goal }
 import ./matrix { Matrix, add_scaled }
+import ./patience { Patience }
 import ./rounding
 
 // A miss may use a share of its allowance, and the rest is left for rounding. The share grows with
@@ -23,7 +24,7 @@ const settled_share = 0.9
 const share_for_splitting = 0.99
 
 // The search gives up when this many passes haven't halved the squared misses.
-const patience = 6
+const adjusting_wait = 6
 
 // One correction moves an exposure's vectors no further than this, since its slope only holds
 // nearby.
@@ -34,9 +35,8 @@ const full_length_squared = 1.0 - 1e-6
 
 // Returns false if it stalls, which usually means that there are too few factors.
 pub fn adjust(edit directions: Directions, goal: Goal) -> Bool {
-  var to_beat = F64.max_value(), passes_left = patience, share = first_share
-  var last_squares = F64.infinity()
-  while passes_left > 0 {
+  var patience = Patience.new(adjusting_wait), share = first_share, last_squares = F64.infinity()
+  while not patience.has_run_out() {
     misses = correct_all(edit directions, goal, Misses { share, overshoot })
     if misses.count == 0 { return true }
 
@@ -46,8 +46,7 @@ pub fn adjust(edit directions: Directions, goal: Goal) -> Bool {
     last_squares = misses.squares
 
     share = min(share + share_per_pass, last_share)
-    passes_left -= 1
-    if misses.squares < to_beat { (to_beat, passes_left) = (misses.squares / 2.0, patience) }
+    patience.record(misses.squares)
   }
 
   false
@@ -62,14 +61,12 @@ pub type Storage = rounded | split
 pub fn settle(edit directions: Directions, goal: Goal, max_wait: Int, storage: Storage) -> Bool {
   share = if storage == :split { share_for_splitting } else { 1.0 }
   allowed = Misses { share, overshoot: share - settled_share }
-  var to_beat = F64.max_value(), passes_left = max_wait
-  while passes_left > 0 {
+  var patience = Patience.new(max_wait)
+  while not patience.has_run_out() {
     if storage == :rounded { directions = rounding.at_finest(directions) }
     misses = correct_all(edit directions, goal, allowed)
     if misses.count == 0 { return true }
-
-    passes_left -= 1
-    if misses.squares < to_beat { (to_beat, passes_left) = (misses.squares / 2.0, max_wait) }
+    patience.record(misses.squares)
   }
 
   false

@@ -2,6 +2,7 @@
 // steps (the L-BFGS method).
 
 import ./matrix { Matrix, dot, minus, plus }
+import ./patience { Patience }
 
 // More steps than this take longer to go through than they save.
 const remembered = 12
@@ -18,11 +19,10 @@ data Step { move: Matrix, bend: Matrix, curvature: F64 }
 // Returns none if it gets stuck, or when `max_wait` steps haven't halved the height.
 pub fn descend(take start: Matrix, max_wait: Int, survey: fn(Matrix) -> Ground) -> Matrix? {
   var point = start, ground = survey(point), steps = List<Step>()
-  var to_beat = F64.max_value(), steps_left = max_wait
+  var patience = Patience.new(max_wait)
   while not ground.is_good_enough {
-    steps_left -= 1
-    if ground.height < to_beat { (to_beat, steps_left) = (ground.height / 2.0, max_wait) }
-    if steps_left == 0 { return none }
+    patience.record(ground.height)
+    if patience.has_run_out() { return none }
 
     way = way_down(ground.slope, steps)
     rate = dot(way, ground.slope)
