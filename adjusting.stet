@@ -8,6 +8,7 @@ import ./directions { Directions }
 import ./goal { Aim, Goal }
 import ./matrix { Matrix, add_scaled }
 import ./patience { Patience }
+import ./promise { promised_share, share_before_splitting }
 import ./rounding
 
 // A miss may use a share of its allowance, and the rest is left for rounding. The share grows with
@@ -18,10 +19,6 @@ const last_share = 0.92
 
 // A correction goes this much further than it has to, so that the next one doesn't undo it at once.
 const overshoot = 0.25
-
-// Settling has less room, and brings a miss back to the 0.9 where README.md promises an answer.
-const settled_share = 0.9
-const share_for_splitting = 0.99
 
 // The search gives up when this many passes haven't halved the squared misses.
 const adjusting_wait = 6
@@ -59,8 +56,8 @@ pub type Storage = rounded | split
 // leaves the little room that splitting needs, so if it returns true, they're within tolerance as
 // they'll be stored. It gives up when `max_wait` passes haven't halved the squared misses.
 pub fn settle(edit directions: Directions, goal: Goal, max_wait: Int, storage: Storage) -> Bool {
-  share = if storage == :split { share_for_splitting } else { 1.0 }
-  allowed = Misses { share, overshoot: share - settled_share }
+  share = if storage == :split { share_before_splitting } else { 1.0 }
+  allowed = Misses { share, overshoot: share - promised_share }
   var patience = Patience.new(max_wait)
   while not patience.has_run_out() {
     if storage == :rounded { directions = rounding.at_finest(directions) }

@@ -17,8 +17,9 @@ import ./pegs
 import ./repairing
 import ./rounding
 
-// This brings a correlation within about 1e-13, and more parts would gain nothing.
-const split_parts = 6
+// Splitting each factor into this many brings a correlation within about 1e-13, and more would gain
+// nothing. A repair needs fewer, since it only has to keep the rule of 90%.
+const most_useful_parts = 6
 
 // If settling takes longer than this, a whole repair does better.
 const settling_wait = 16
@@ -76,8 +77,9 @@ fn Request.in_yesterdays_order(self, model: Table) -> Packing? {
 // each vector out to a length of 1, and if that isn't enough, splits its factors first.
 fn Request.with_extra_factors(self, vectors: Directions) -> Packing? {
   joined = pegs.joined(vectors, @goal)
-  @standing_alone(rounding.with_full_length(joined))
-    else @standing_alone(rounding.with_full_length(rounding.split_finely(joined, split_parts)))
+  @standing_alone(rounding.with_full_length(joined)) else @standing_alone(
+    rounding.with_full_length(rounding.split_finely(joined, most_useful_parts))
+  )
 }
 
 fn Request.standing_alone(self, targets: Directions) -> Packing? {

@@ -7,17 +7,10 @@ import ./exposure { Term }
 import ./goal { Aim, Goal }
 import ./matrix { Matrix, zeros }
 import ./original { Table }
-import ./packed { unit }
+import ./promise { finest_band, finest_range }
 
 // Each call of `nearest` carries on from the last one's pulls, so a few passes are enough.
 const passes = 4
-
-// Rounding the loadings moves an entry by about this much, so it can't stay in a narrower range.
-const finest_range = 1.0 / F64(unit)
-
-// An exposure to dozens of series may leave each entry less room than that, even when its risk has
-// all the room that README.md asks for. Splitting the loadings gets down to this.
-const finest_band = 1e-10
 
 pub type Limits {
   original: read Table,

@@ -16,12 +16,9 @@ import ./goal { Goal }
 import ./limits { Limits }
 import ./matrix { Matrix, minus, plus, products, zeros }
 import ./original { Table }
+import ./promise { repair_parts, rounds_share }
 import ./rounding
 import ./steering
-
-// It aims at this share of each allowance. README.md promises to find a table if there's one within
-// 0.9, which is less.
-const aimed_share = 0.93
 
 // It usually takes under 16 rounds, but close hedges can take hundreds, and very rarely thousands.
 // They can also hide that a request is hopeless, so a large table, whose rounds are slow, gets
@@ -32,9 +29,6 @@ pub fn round_limit(size: Size) -> Size {
 
 // Below this, the sign of a sum over the push may come from rounding alone.
 const faintest_push = 1e-9
-
-// This brings a correlation within about 1e-10, and the promise leaves at least 1e-8 of room.
-const split_parts = 3
 
 // Steering usually takes fewer bytes than more rounds would, but not always in a small table. There
 // the rounds are cheap, so it waits for them all.
@@ -55,7 +49,7 @@ const rounding_wait = 8
 // and bytes, but may leave the table much further from the original than the limits need.
 pub fn repair(goal: Goal, max_rounds: Size, steers_early: Bool = true) -> Directions? {
   size = goal.original.size()
-  var limits = try Limits.new(goal, aimed_share)
+  var limits = try Limits.new(goal, rounds_share)
   var valid = List.filled_by(size, row => copy goal.original.row(row))
   var push = zeros(size), eigen = Eigen.new(size)
 
@@ -95,7 +89,7 @@ pub fn repair(goal: Goal, max_rounds: Size, steers_early: Bool = true) -> Direct
     directions = try steering.steer(vectors, size, goal, long_wait)
   }
 
-  rounding.split_finely(directions, split_parts)
+  rounding.split_finely(directions, repair_parts)
 }
 
 // Steers with more and more factors, since fewer take fewer bytes.

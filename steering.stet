@@ -11,12 +11,8 @@ import ./descent { Ground }
 import ./directions { Directions }
 import ./goal { Goal }
 import ./matrix { Matrix, add_scaled }
+import ./promise { steered_enough_share, steering_share }
 import ./stiffness { Stiffness }
-
-// Misses are measured from the first of these shares of each allowance, and it stops once all are
-// within the second. README.md promises to find a table if there's one within 0.9, which is less.
-const aimed_share = 0.92
-const enough_share = 0.97
 
 // A factor that's 0 in every vector has no slope, so each starts with this much in one of them.
 const nudge = 1e-3
@@ -91,10 +87,10 @@ simd fn add_risks(edit ground: Ground, directions: Directions, goal: Goal) {
 
 // Returns how fast the height rises with the miss, or none if the miss is within its aim.
 inline fn add_miss(edit ground: Ground, miss: F64, allowance: F64, scale: F64) -> F64? {
-  if miss.abs() <= aimed_share * allowance { return none }
-  if not (miss.abs() <= enough_share * allowance) { ground.is_good_enough = false }
+  if miss.abs() <= steering_share * allowance { return none }
+  if not (miss.abs() <= steered_enough_share * allowance) { ground.is_good_enough = false }
 
-  excess = miss - (aimed_share * allowance).copysign(miss)
+  excess = miss - (steering_share * allowance).copysign(miss)
   ground.height += scale * excess * excess / 2.0
   scale * excess
 }
