@@ -48,8 +48,7 @@ fn Request.from_nearest_valid(self) -> Packing? {
 }
 
 fn Request.from_repair(self) -> Packing? {
-  max_rounds = repairing.round_limit(@goal.original.size())
-  repaired = try repairing.repair(@goal, max_rounds, steers_early: false)
+  repaired = try repairing.repair_nearby(@goal, repairing.round_limit(@goal.original.size()))
   @from_model(@goal.table_of(repaired), repaired)
 }
 
