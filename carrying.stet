@@ -8,13 +8,13 @@
 import math
 import ./decimals { DecimalTable, Places, steps_in_one }
 
-// `aim` gives the entries below the diagonal. Returns none if some series runs out of variation.
-pub simd fn rounded(size: Size, places: Places, aim: fn(Size, Size) -> F64) -> DecimalTable? {
+// `wanted` gives the entries below the diagonal. Returns none if some series runs out of variation.
+pub simd fn rounded(size: Size, places: Places, wanted: fn(Size, Size) -> F64) -> DecimalTable? {
   claim if result is some(found) { found.size() == size and found.places == places }
 
   var written = DecimalTable.new(size, places, (_, _) => 0)
 
-  // Each series has loadings that give the aims so far, and others that give what was written.
+  // Each series has loadings that give what's wanted so far, and others for what was written.
   var meant = List.filled(size, List<F64>()), given = List.filled(size, List<F64>())
   var unexplained = List.filled(size, F64(steps_in_one(places)))
 
@@ -25,7 +25,7 @@ pub simd fn rounded(size: Size, places: Places, aim: fn(Size, Size) -> F64) -> D
     deviation = unexplained[pivot].sqrt()
     for row in waiting {
       (i, j) = (max(row, pivot), min(row, pivot))
-      left = aim(i, j) - math.dot(meant[row], meant[pivot])
+      left = wanted(i, j) - math.dot(meant[row], meant[pivot])
       explained = math.dot(given[row], given[pivot])
       entry = (explained + left).round()
       loading = (entry - explained) / deviation

@@ -4,7 +4,7 @@ import ./tests/tables { with_hedges }
 
 type Series = Int where 1 <= it <= 24
 
-test "with some variation of their own, series are rounded to a valid table near the aims" (
+test "with some variation of their own, series are rounded to a valid table near what's wanted" (
   size: Series,
   seed: u16,
 ) {

@@ -33,6 +33,15 @@ pub fn DecimalTable.new(
   DecimalTable { places, below }
 }
 
+// `steps` gives the entries below the diagonal, before they're rounded.
+pub fn DecimalTable.round_each(
+  size: Size,
+  places: Places,
+  steps: fn(Size, Size) -> F64,
+) -> DecimalTable {
+  DecimalTable.new(size, places, (i, j) => steps(i, j).round().to_int() else panic("it's finite"))
+}
+
 // Rounds each entry separately, with ties going away from 0. The result may be an impossible table.
 pub fn DecimalTable.nearest(restored: PackedTable, places: Places) -> DecimalTable {
   claim result.size() == restored.size() and result.places == places

@@ -3,8 +3,9 @@
 // Two series with the same row have a hedge with no variance at all, and add no other. So a table
 // of shared rows is valid if that of its groups is, which has far fewer entries to round.
 
-import ./decimals { DecimalTable }
+import ./decimals { DecimalTable, Places }
 import ./matrix { Matrix }
+import ./unrounded { Unrounded }
 
 pub type Groups { members: List<Member>, pub readonly count: Size }
 
@@ -48,9 +49,9 @@ fn has_room(columns: [Span], row: [F64], series: Size, width: F64) -> Bool {
   true
 }
 
-// Returns the lower triangle of the groups' table, with each entry midway between the least and the
-// most of those that it stands for.
-pub fn Groups.middles(self, rows: Matrix) -> Matrix {
+// Returns the groups' table, with each entry midway between the least and the most of those that it
+// stands for.
+pub fn Groups.middles(self, rows: Matrix, places: Places) -> Unrounded {
   var spans = List.filled_by(@count, group => List.filled(group, Span {}))
   for i, a in @members {
     for j, b in @members {
@@ -60,7 +61,7 @@ pub fn Groups.middles(self, rows: Matrix) -> Matrix {
     }
   }
 
-  spans.map(row => row.map(span => (span.low + span.high) / 2.0))
+  Unrounded.new(@count, places, (i, j) => (spans[i][j].low + spans[i][j].high) / 2.0)
 }
 
 // Takes the groups' table, and gives each series its group's row.

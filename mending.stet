@@ -5,11 +5,12 @@
 // searches for a good one, and validity.stet decides what's valid. All distances are in steps.
 
 import ./carrying
-import ./decimals { DecimalTable, Places, steps_in_one }
+import ./decimals { DecimalTable, Places }
 import ./grouping { Groups }
 import ./matrix { Matrix }
 import ./packed { PackedTable }
 import ./roots
+import ./unrounded { Unrounded }
 import ./validity
 
 // Each round of a search costs the cube of the number of series, and more of them gain little.
@@ -98,50 +99,48 @@ fn searched(restored: PackedTable, places: Places) -> DecimalTable {
   nearest = DecimalTable.nearest(restored, places)
   if validity.is_valid(nearest) { return nearest }
 
-  one = F64(nearest.one())
-  rows = restored.rows().map(row => row.map(entry => entry * one))
-  aims = List.filled_by(rows.size, i => copy rows[i][..i])
-  put_back(or_with_shared_rows(mended(aims, places), rows), nearest)
+  wanted = Unrounded.of(restored, places)
+  put_back(or_with_shared_rows(with_moved_entries(wanted), wanted), nearest)
 }
 
-// Returns a valid table near the aims, which are the lower triangle of a table.
-fn mended(aims: Matrix, places: Places) -> DecimalTable {
-  claim validity.is_valid(result) and result.size() == aims.size and result.places == places
+// Returns the closest valid table that shrinking or pushing finds.
+fn with_moved_entries(wanted: Unrounded) -> DecimalTable {
+  claim validity.is_valid(result) and wanted.has_shape_of(result)
 
-  fallback = shrunk(aims, places, :separately)
-  found = pushed(aims, places, distance(fallback, aims)) else fallback
-  carried = shrunk(aims, places, :carrying_errors)
-  if distance(carried, aims) < distance(found, aims) { carried } else { found }
+  fallback = shrunk(wanted, :ignored)
+  found = pushed(wanted, wanted.steps_to(fallback)) else fallback
+  carried = shrunk(wanted, :carried)
+  if wanted.steps_to(carried) < wanted.steps_to(found) { carried } else { found }
 }
 
 // Nearly pegged series leave each other no room for rounding, unless they're rounded alike. This
 // tries ever wider groups of them, and returns the closest valid table that it has seen.
-fn or_with_shared_rows(take found: DecimalTable, rows: Matrix) -> DecimalTable {
-  proved require validity.is_valid(found) and found.size() == rows.size
+fn or_with_shared_rows(take found: DecimalTable, wanted: Unrounded) -> DecimalTable {
+  proved require validity.is_valid(found) and wanted.has_shape_of(found)
 
-  claim validity.is_valid(result) and result.size() == rows.size and result.places == found.places
+  claim validity.is_valid(result) and wanted.has_shape_of(result)
 
-  places = found.places
-  var best = found, width = 0.25, last_tried = rows.size, last_mended = rows.size
+  rows = wanted.rows()
+  var best = found, width = 0.25, last_tried = rows.size, last_searched = rows.size
 
   // A group's row is at least half of the group's width from some series' own.
-  while width < 2.0 * distance(best, rows) {
+  while width < 2.0 * wanted.steps_to(best) {
     width *= 1.5
     groups = Groups.new(rows, width)
     if groups.count == last_tried { continue }
     last_tried = groups.count
 
-    aims = groups.middles(rows)
-    var shared = round_each(aims.size, places, (i, j) => aims[i][j])
+    middles = groups.middles(rows, wanted.places)
+    var shared = middles.rounded()
     if not validity.is_valid(shared) {
       // Each search is a quarter smaller than the last, so together they cost less than the first.
-      if groups.count > max(last_mended * 3 / 4, few_groups) { continue }
-      last_mended = groups.count
-      shared = mended(aims, places)
+      if groups.count > max(last_searched * 3 / 4, few_groups) { continue }
+      last_searched = groups.count
+      shared = with_moved_entries(middles)
     }
 
     candidate = groups.expanded(shared)
-    if distance(candidate, rows) < distance(best, rows) and validity.is_valid(candidate) {
+    if wanted.steps_to(candidate) < wanted.steps_to(best) and validity.is_valid(candidate) {
       best = candidate
     }
   }
@@ -149,32 +148,21 @@ fn or_with_shared_rows(take found: DecimalTable, rows: Matrix) -> DecimalTable {
   best
 }
 
-fn distance(candidate: DecimalTable, aims: Matrix) -> F64 {
-  var most = 0.0
-  for i, entries in candidate.below {
-    for j, entry in entries { most = max(most, (F64(entry) - aims[i][j]).abs()) }
-  }
-
-  most
-}
-
-fn round_each(size: Size, places: Places, steps: fn(Size, Size) -> F64) -> DecimalTable {
-  DecimalTable.new(size, places, (i, j) => steps(i, j).round().to_int() else panic("it's finite"))
-}
-
-type Rounding = separately | carrying_errors
+// Whether the errors of rounding some entries are made up for in the others.
+type Errors = ignored | carried
 
 // Shrinking every correlation gives each series some variation of its own, until there's more of
 // that than rounding can take away. It can't fail, as it would end with unrelated series.
-fn shrunk(aims: Matrix, places: Places, rounding: Rounding) -> DecimalTable {
-  claim validity.is_valid(result) and result.size() == aims.size and result.places == places
+fn shrunk(wanted: Unrounded, errors: Errors) -> DecimalTable {
+  claim validity.is_valid(result) and wanted.has_shape_of(result)
 
+  (size, places) = (wanted.size(), wanted.places)
   var loss = 0.25
   loop {
-    share = max(1.0 - loss / F64(steps_in_one(places)), 0.0)
-    rounded: DecimalTable? = match rounding {
-      :separately => round_each(aims.size, places, (i, j) => share * aims[i][j])
-      :carrying_errors => carrying.rounded(aims.size, places, (i, j) => share * aims[i][j])
+    share = max(1.0 - loss / wanted.one(), 0.0)
+    rounded: DecimalTable? = match errors {
+      :ignored => DecimalTable.round_each(size, places, (i, j) => share * wanted.below[i][j])
+      :carried => carrying.rounded(size, places, (i, j) => share * wanted.below[i][j])
     }
 
     if rounded is some(candidate) and validity.is_valid(candidate) { return candidate }
@@ -183,16 +171,13 @@ fn shrunk(aims: Matrix, places: Places, rounding: Rounding) -> DecimalTable {
 }
 
 // Pushes the entries the way that raises the lowest variances, and lets them reach a little further
-// from their aims in each round. Small pushes add up until they change how an entry is rounded.
+// from what's wanted in each round. Small pushes add up until they change how an entry is rounded.
 // Returns none if the reach grows to `limit` first.
-fn pushed(aims: Matrix, places: Places, limit: F64) -> DecimalTable? {
-  claim if result is some(found) {
-    validity.is_valid(found) and found.size() == aims.size and found.places == places
-  }
+fn pushed(wanted: Unrounded, limit: F64) -> DecimalTable? {
+  claim if result is some(found) { validity.is_valid(found) and wanted.has_shape_of(found) }
 
-  one = F64(steps_in_one(places))
-  var candidate = round_each(aims.size, places, (i, j) => aims[i][j])
-  var unrounded = copy aims, lift = 1.0
+  one = wanted.one()
+  var candidate = wanted.rounded(), moving = copy wanted.below, lift = 1.0
   for round in 0..rounds {
     reach = 0.5 * (2.0 * limit).pow(F64(round + 1) / F64(rounds + 1))
     pushes = pushes_from(lifted_inverse(candidate, edit lift))
@@ -202,21 +187,21 @@ fn pushed(aims: Matrix, places: Places, limit: F64) -> DecimalTable? {
     for i, entries in candidate.below {
       for j, entry in entries {
         next = F64(entry) + 1.0.copysign(pushes[i][j])
-        if (next - aims[i][j]).abs() <= reach { hardest = max(hardest, pushes[i][j].abs()) }
+        if (next - wanted.below[i][j]).abs() <= reach { hardest = max(hardest, pushes[i][j].abs()) }
       }
     }
 
     if hardest == 0.0 { continue }
-    for i, edit entries in unrounded {
+    for i, edit entries in moving {
       for j, edit entry in entries {
         // Anything between these is rounded to a correlation that's within reach.
-        low = max((aims[i][j] - reach).ceil(), -one) - 0.49
-        high = min((aims[i][j] + reach).floor(), one) + 0.49
+        low = max((wanted.below[i][j] - reach).ceil(), -one) - 0.49
+        high = min((wanted.below[i][j] + reach).floor(), one) + 0.49
         entry = (entry + stride * pushes[i][j] / hardest).clamp(low, high)
       }
     }
 
-    candidate = round_each(aims.size, places, (i, j) => unrounded[i][j])
+    candidate = DecimalTable.round_each(wanted.size(), wanted.places, (i, j) => moving[i][j])
     if validity.is_valid(candidate) { return candidate }
   }
 

@@ -46,7 +46,7 @@ test "three series come within a twentieth of a step of the best choice of round
     restored = with_hedges(3, 2, 1.0, edit rng)
     distance = valid_near(restored, 2).distance_from(restored)
     for choice in 0..8 {
-      other = round_each(3, 2, (i, j) => {
+      other = DecimalTable.round_each(3, 2, (i, j) => {
         steps = 100.0 * restored.entry(i, j)
         if (choice >> (i + j - 1)) % 2 == 0 { steps.floor() } else { steps.ceil() }
       })
