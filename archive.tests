@@ -1,5 +1,6 @@
+import ./tests/requests { usual_guarantee }
+
 const quarter = 24  // The level at which a step is 0.25.
-const everyday = Guarantee { share: 0.05, floor: 0.001 }
 
 fn quarters(codes: [Code]) -> Change { Change { level: quarter, codes } }
 
@@ -65,7 +66,7 @@ test "reading gives the vectors that the changes make" (rows: List<(Text, Level,
 }
 
 test "a flipped bit, a missing end or an extra byte is refused" {
-  bytes = each(tuesday_bytes(), with_guarantee(tuesday_bytes(), everyday))
+  bytes = each(tuesday_bytes(), with_guarantee(tuesday_bytes(), usual_guarantee))
   yesterday = monday()
   for bit in 0..8 * bytes.size {
     var flipped = copy bytes
@@ -163,11 +164,11 @@ test "a guarantee comes back bit for bit, beside the same table, unless it's no 
 }
 
 test "a day doesn't inherit yesterday's guarantee" {
-  guaranteed = read(with_guarantee(monday_bytes(), everyday), PackedTable.empty())
+  guaranteed = read(with_guarantee(monday_bytes(), usual_guarantee), PackedTable.empty())
   expect read(tuesday_bytes(), guaranteed).guarantee() is none
 }
 
 test "a good checksum doesn't excuse a guarantee that's cut short" {
-  bytes = with_guarantee(tuesday_bytes(), everyday)
+  bytes = with_guarantee(tuesday_bytes(), usual_guarantee)
   expect read(with_checksum(bytes[..each(4..28)]), monday()) fails :damaged
 }

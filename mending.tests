@@ -1,8 +1,7 @@
 import random
 import ./samples/market { Market }
 import ./tests/exact
-import ./tests/room { names_for, table_of }
-import ./tests/tables { restore, with_hedges }
+import ./tests/tables { names_for, restore, table_of, with_hedges }
 
 fn is_exactly_valid(rounded: DecimalTable) -> Bool { exact.is_valid(exact.rows_of(rounded)) }
 

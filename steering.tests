@@ -1,16 +1,17 @@
 import random
 import ./exposure { Exposure }
 import ./original { Table }
-import ./tests/room { curves, names_for, spread, table_of }
+import ./tests/requests { spread }
+import ./tests/tables { names_for, table_of, with_followers }
 import ./tolerance { Tolerance }
 
 type Series = Int where 2 <= it <= 8
 
 test "the slope says how the height changes" (size: Series, seed: u8) {
   var rng = random.new(seed)
-  (rows, followers) = curves(size, edit rng)
+  (rows, followers) = with_followers(size, edit rng)
   original = Table.new(names_for(size), rows)
-  samples = followers.map(row => spread(row, row - 1))
+  samples = followers.map(row => spread("s{row}", "s{row - 1}"))
   goal = Goal.new(original, samples, Tolerance { risk: 0.01, correlation: 0.1 })
   frame = Stiffness.new(goal) else panic("the limits are ordinary ones")
 
@@ -32,7 +33,7 @@ test "the slope says how the height changes" (size: Series, seed: u8) {
 // The repair only comes to this after all else has failed, so few other tests reach it.
 test "with a factor for each series, it finds a table from a poor start" (size: Series, seed: u16) {
   var rng = random.new(seed)
-  (valid, followers) = curves(size, edit rng)
+  (valid, followers) = with_followers(size, edit rng)
   noise = List.filled_by(size, _ => rng.normal())
   rows = table_of(size, (i, j) => {
     is_spread = (i - j).abs() == 1 and followers.has(max(i, j))
@@ -40,7 +41,7 @@ test "with a factor for each series, it finds a table from a poor start" (size: 
   })
 
   original = Table.new(names_for(size), rows)
-  samples: List<Exposure> = followers.map(row => spread(row, row - 1))
+  samples: List<Exposure> = followers.map(row => spread("s{row}", "s{row - 1}"))
   tolerance = Tolerance { risk: 0.01, correlation: 0.3 / 0.9, risk_floor: 1e3 }
   goal = Goal.new(original, samples, tolerance)
   found = steer(List.filled(size, [1.0]), size, goal, 1_000) else panic("there's a valid table")

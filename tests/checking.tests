@@ -2,7 +2,7 @@
 
 import corrpack { Guarantee, PackedTable, Table, Tolerance, encode, verify }
 import random
-import ./room { names_for, table_of }
+import ./tables { names_for, table_of }
 import ./worst
 import ../samples/market { Market }
 

@@ -1,15 +1,9 @@
 import corrpack { Exposure, PackedTable, Table, Tolerance, decode, encode, needs_yesterday }
 import random
 import ./plain
+import ./requests { everyday }
+import ./tables { excerpt }
 import ../samples/market { Market }
-
-const everyday = Tolerance { risk: 0.01, correlation: 0.1 }
-
-// The market's table for just these series, in this order.
-pub fn excerpt(market: Market, series: [Int]) -> (List<Text>, List<List<F64>>) {
-  rows = market.rows()
-  (series.map(i => market.names[i]), series.map(i => series.map(j => rows[i][j])))
-}
 
 test "an unchanged table reuses every vector, in any order" {
   market = Market.new(24)

@@ -1,8 +1,7 @@
 import corrpack { Exposure, Table, Tolerance, decode, encode }
 import ./plain
+import ./requests { everyday }
 import ../samples/market { Market }
-
-const everyday = Tolerance { risk: 0.01, correlation: 0.1 }
 
 // Returns the number of bytes.
 fn round_trip(

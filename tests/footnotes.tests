@@ -2,12 +2,11 @@
 
 import corrpack { PackedTable, to_csv }
 import random
+import ./exact
+import ./reader
+import ./tables { correlations_of, names_for, restore, table_of, with_hedges }
 import ../samples/smooth
 import ../samples/spreadsheet
-import ./exact
-import ./room { correlations_of, names_for, table_of }
-import ./tables { restore, with_hedges }
-import ./text
 
 // Each series is a point on a circle, and the two curves start an angle of 1 apart.
 fn two_curves(months: Size, angle_per_month: F64) -> PackedTable {
@@ -36,16 +35,16 @@ type Decimals = Int where 2 <= it <= 3
 
 // The curves' months are shuffled, some are turned upside down, and single series are among them.
 test "nearly pegged series are as close as if each curve shared one row" (
-  curves: Curves,
+  count: Curves,
   months: Months,
   decimals: Decimals,
   seed: u16,
 ) {
   var rng = random.new(seed), series = List<(Int, Int, List<F64>)>()
   one = 10.pow(decimals)
-  for curve in 0..curves + 2 {
+  for curve in 0..count + 2 {
     var moves = List.filled_by(16, _ => rng.normal())
-    for _ in 0..(if curve < curves { months } else { 1 }) {
+    for _ in 0..(if curve < count { months } else { 1 }) {
       moves = moves.map(move => move + rng.normal() * 0.5 / F64(one))
       series.push((curve, 2 * rng.below(2) - 1, copy moves))
     }
@@ -63,7 +62,7 @@ test "nearly pegged series are as close as if each curve shared one row" (
     }
   }
 
-  var shared = List.filled(curves + 2, List.filled(curves + 2, one)), distance = 0.0
+  var shared = List.filled(count + 2, List.filled(count + 2, one)), distance = 0.0
   for (a, b), entries in pairs {
     (low, high) = (entries.min() else 0.0, entries.max() else 0.0)
     if a != b {
@@ -113,6 +112,6 @@ test "a text that's closest with fewer decimals still has as many as were asked 
   })
 
   restored = restore(names_for(size), correlations_of(vectors))
-  text.expect_promises(restored, 2)
+  reader.expect_promises(restored, 2)
   expect_footnote_never_rises(restored)
 }

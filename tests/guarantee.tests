@@ -2,37 +2,14 @@
 
 import corrpack { Exposure, Guarantee, PackedTable, Table, Tolerance, decode, encode, verify }
 import ./plain
+import ./ports { between_ports, expect_ports_guaranteed, ports }
+import ./requests { everyday, guaranteed, spread, usual_guarantee }
+import ./tables { pair_and_brent }
 import ./worst
 import ../samples/market { Market }
 
-pub const everyday = Guarantee { share: 0.05, floor: 0.001 }
-pub const unguaranteed = Tolerance { risk: 0.01, correlation: 0.1 }
-pub const guaranteed = Tolerance { risk: 0.01, correlation: 0.1, guarantee: everyday }
-
-fn pair_and_brent(a: Str, b: Str, between: F64, with_brent: F64) -> Table {
-  Table.new(
-    [a, b, "brent"],
-    [[1.0, between, with_brent], [between, 1.0, with_brent], [with_brent, with_brent, 1.0]],
-  )
-}
-
-pub fn ports(between: F64 = 0.99) -> Table {
-  pair_and_brent("rotterdam", "singapore", between, 0.9)
-}
-
-pub fn spread(long: Str = "rotterdam", short: Str = "singapore") -> Exposure {
-  Exposure { name: "spread", amounts: [(long, 1e6), (short, -1e6)] }
-}
-
-pub fn expect_ports_guaranteed(restored: PackedTable) {
-  expect restored.guarantee() == everyday
-  expect 134_350.0 <= restored.risk(spread()) <= 148_493.0
-  range = restored.risk_range(spread())
-  expect range.low <= 141_421.0 and 141_422.0 <= range.high
-}
-
 test "a spread that wasn't a sample is lost without a guarantee, and kept with one" {
-  expect encode(ports(), [], unguaranteed).restored.risk(spread()) == 0.0
+  expect encode(ports(), [], everyday).restored.risk(between_ports()) == 0.0
   expect_ports_guaranteed(decode(encode(ports(), [], guaranteed).bytes))
 }
 
@@ -51,7 +28,7 @@ test "a range is worked out after the amounts for one series are added" {
 }
 
 test "a peg's hedge stays within the floor" {
-  source = pair_and_brent("euro", "krone", each(1.0, 0.9999999999999999), 0.3)
+  source = pair_and_brent("euro", "krone", each(1.0, 0.9999999999999999))
   restored = decode(encode(source, [], guaranteed).bytes)
   hedge = spread("euro", "krone")
   expect restored.risk(hedge) < 1_415.0
@@ -70,16 +47,16 @@ test "a guarantee is only blamed when nothing else is in the way" {
   // No restored correlation is exactly 0.99.
   too_fine = Guarantee { share: 1e-18, floor: 0.0 }
   tolerance = Tolerance { ..guaranteed, guarantee: too_fine }
-  expect encode(ports(), [spread()], tolerance) fails :guarantee_missed
+  expect encode(ports(), [between_ports()], tolerance) fails :guarantee_missed
 
-  guarantee = each(too_fine, everyday)
-  expect encode(ports(), [spread()], Tolerance {
+  guarantee = each(too_fine, usual_guarantee)
+  expect encode(ports(), [between_ports()], Tolerance {
     risk: 0.0,
     correlation: 0.1,
     guarantee,
   }) fails :risk_missed("spread")
 
-  expect encode(ports(), [spread()], Tolerance {
+  expect encode(ports(), [between_ports()], Tolerance {
     risk: 0.01,
     correlation: 0.0,
     guarantee,

@@ -1,15 +1,15 @@
-import corrpack {
-  Exposure, Guarantee, PackedTable, Table, Tolerance, decode, encode, needs_yesterday,
-}
+import corrpack { Exposure, Guarantee, PackedTable, Table, decode, encode, needs_yesterday }
 import random
-import ./days { excerpt }
-import ./guarantee { expect_ports_guaranteed, guaranteed, ports, round_trip, spread, unguaranteed }
+import ./guarantee { round_trip }
+import ./ports { between_ports, expect_ports_guaranteed, ports }
+import ./requests { everyday, guaranteed }
+import ./tables { excerpt }
 import ../samples/market { Market }
 
 test "each day has just the guarantee that was asked for that day" {
-  monday = encode(ports(), [], unguaranteed)
+  monday = encode(ports(), [], everyday)
   tuesday = encode(ports(), [], guaranteed, monday.restored)
-  wednesday = encode(ports(), [], unguaranteed, tuesday.restored)
+  wednesday = encode(ports(), [], everyday, tuesday.restored)
   expect needs_yesterday(tuesday.bytes) and needs_yesterday(wednesday.bytes)
 
   first = decode(monday.bytes)
@@ -18,7 +18,7 @@ test "each day has just the guarantee that was asked for that day" {
   expect_ports_guaranteed(second)
   for day in [first, third] {
     expect day.guarantee() is none
-    expect day.risk_range(spread()) fails :no_guarantee
+    expect day.risk_range(between_ports()) fails :no_guarantee
   }
 
   expect monday.bytes[2] == 1 and wednesday.bytes[2] == 1
@@ -79,7 +79,7 @@ test "each day's guarantee holds, whatever changes between days" (events: Events
           floor: 0.1.pow(3.0 * rng.float()),
         }
       }
-      :drop_guarantee => tolerance = unguaranteed
+      :drop_guarantee => tolerance = everyday
     }
 
     (names, rows) = excerpt(market, series)

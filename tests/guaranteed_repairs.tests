@@ -3,7 +3,8 @@
 import corrpack { Guarantee, Table, Tolerance, encode }
 import random
 import ./guarantee { round_trip }
-import ./room { names_for, spread, table_of }
+import ./requests { spread }
+import ./tables { names_for, table_of }
 import ../samples/market { Market }
 
 fn with_floor(floor: F64, share: F64 = 0.05, correlation: F64 = 0.1) -> Tolerance {
@@ -33,7 +34,7 @@ test "a singular table whose entries were rounded is guaranteed, with a floor to
 
 test "a table that needs a whole repair can be guaranteed" {
   rows: List<List<F64>> = [[1.0, 0.9999, 0.4], [0.9999, 1.0, 0.0], [0.4, 0.0, 1.0]]
-  _ = round_trip(names_for(3), rows, [spread(0, 1)], with_floor(0.7, 0.05, 0.23))
+  _ = round_trip(names_for(3), rows, [spread("s0", "s1")], with_floor(0.7, 0.05, 0.23))
 }
 
 // A diagonal that's off by 1e-6 takes up all of a floor of 0.001, unless the rest follows it.

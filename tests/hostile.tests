@@ -10,7 +10,7 @@ type Books = List<List<(Row, F64)>> where it.size <= 4
 const names: List<Text> = ["a", "b", "c", "d", "e"]
 
 // Entries are quarters, so many tables are singular or impossible, and have ties.
-fn table_of(entries: [[Entry; 5]; 5]) -> Table {
+fn in_quarters(entries: [[Entry; 5]; 5]) -> Table {
   Table.new(names, List.filled_by(5, i => List.filled_by(5, j => {
     if i == j { 1.0 } else { F64(entries[min(i, j)][max(i, j)]) / 4.0 }
   })))
@@ -36,7 +36,7 @@ test "any request is met or refused" (
 
   var yesterday = PackedTable.empty()
   for entries in days {
-    source = table_of(entries)
+    source = in_quarters(entries)
     encoded = encode(source, exposures, tolerance, yesterday) catch _ { continue }
     yesterday = decode(encoded.bytes, yesterday)
     expect verify(yesterday, source, exposures, tolerance) succeeds
@@ -48,7 +48,7 @@ test "any guarantee is met or refused" (days: [[[Entry; 5]; 5]; 2], share: F64, 
   tolerance = Tolerance { risk: 0.0, correlation: 1.0, guarantee }
   var yesterday = PackedTable.empty()
   for entries in days {
-    source = table_of(entries)
+    source = in_quarters(entries)
     encoded = encode(source, [], tolerance, yesterday) catch _ { continue }
     yesterday = decode(encoded.bytes, yesterday)
     worst.expect_guarantee(guarantee, yesterday, List.filled_by(5, row => copy source.row(row)))

@@ -1,8 +1,7 @@
 // What a refusal says, word for word.
 
-import corrpack { Exposure, Guarantee, Table, Tolerance, decode, encode, needs_yesterday, verify }
-
-const exactly = Tolerance { risk: 0.0, correlation: 0.0 }
+import corrpack { Exposure, Table, decode, encode, needs_yesterday, verify }
+import ./requests { everyday, exactly, guaranteed, spread }
 
 fn pair(names: [Text], correlation: F64) -> Table {
   Table.new(names, [[1.0, correlation], [correlation, 1.0]])
@@ -38,17 +37,14 @@ test "a sample is refused if its risk, or its total for one series, is too large
   (second, message) =
     each(("b", "the risk is too large for a float"), ("a", "the amount of a isn't a finite number"))
   sample = Exposure { name: "huge", amounts: [("a", 1e308), (second, 1e308)] }
-  tolerance = Tolerance { risk: 0.01, correlation: 0.1 }
-  expect message_of(() => { _ = encode(pair(["a", "b"], 1.0), [sample], tolerance) }) == message
+  expect message_of(() => { _ = encode(pair(["a", "b"], 1.0), [sample], everyday) }) == message
 }
 
 test "verify names a sample first, then a correlation, and then the guarantee" {
   restored = encode(pair(["a", "b"], 0.25), [], exactly).restored
   source = pair(["a", "b"], 0.75)
-  sample = Exposure { name: "spread", amounts: [("a", 1e6), ("b", -1e6)] }
-  guarantee = Guarantee { share: 0.05, floor: 0.001 }
-  var tolerance = Tolerance { risk: 0.01, correlation: 0.1, guarantee }
-  expect message_of(() => verify(restored, source, [sample], tolerance))
+  var tolerance = guaranteed
+  expect message_of(() => verify(restored, source, [spread("a", "b")], tolerance))
     == "the risk of exposure spread isn't within the tolerance"
   expect message_of(() => verify(restored, source, [], tolerance))
     == "the correlation of a with b isn't within the tolerance"

@@ -1,8 +1,8 @@
 // Names are compared byte for byte.
 
-import corrpack { Table, Tolerance, decode, encode, needs_yesterday }
+import corrpack { Table, decode, encode, needs_yesterday }
+import ./requests { exactly }
 
-const exactly = Tolerance { risk: 0.0, correlation: 0.0 }
 const rows: List<List<F64>> = [[1.0, 0.25], [0.25, 1.0]]
 
 fn monday() -> Table { Table.new(["Brent", "brent"], rows) }

@@ -3,27 +3,21 @@
 import corrpack { Exposure, PackedTable, Table, Tolerance, decode, encode }
 import math
 import random
-import ./guarantee { guaranteed, round_trip }
-import ./room { names_for }
+import ./guarantee { round_trip }
+import ./requests { everyday, exactly, guaranteed }
+import ./tables { names_for, pair_and_brent }
 
-const everyday = Tolerance { risk: 0.01, correlation: 0.1 }
 const hedge = Exposure { name: "peg", amounts: [("euro", 1e6), ("krone", -1e6)] }
 
-fn pegged_at(correlation: F64) -> Table {
-  Table.new(
-    ["euro", "krone", "brent"],
-    [[1.0, correlation, 0.3], [correlation, 1.0, 0.3], [0.3, 0.3, 1.0]],
-  )
-}
-
 test "a peg's hedge has no risk when its correlation is only a hair under 1" {
-  source = pegged_at(each(1.0, 0.9999999999999999, 0.9999999999999998, 0.999999999999999))
+  between = each(1.0, 0.9999999999999999, 0.9999999999999998, 0.999999999999999)
+  source = pair_and_brent("euro", "krone", between)
   expect decode(encode(source, [hedge], everyday).bytes).risk(hedge) == 0.0
   expect source.risk(hedge) == 0.0
 }
 
 test "a risk that's more than noise is still held to the tolerance" {
-  source = pegged_at(0.999999999999)
+  source = pair_and_brent("euro", "krone", 0.999999999999)
   expect source.risk(hedge).to_fixed(3) == "1.414"
   expect encode(source, [hedge], Tolerance { ..everyday, risk_floor: 1_000.0 }) succeeds
 
@@ -46,8 +40,9 @@ test "a risk counts as 0 up to 1e-7 of the amounts, and no further" (split: Amou
   }
 
   // The limit is a risk of 2e-7 for each unit, which a correlation of 1 - 2e-14 gives.
-  expect pegged_at(1.0 - 1.95e-14).risk(held) == 0.0
-  expect pegged_at(1.0 - 2.05e-14).risk(held).is_near(2.025e-7 * amount, 0.01e-7 * amount)
+  expect pair_and_brent("euro", "krone", 1.0 - 1.95e-14).risk(held) == 0.0
+  just_over = pair_and_brent("euro", "krone", 1.0 - 2.05e-14)
+  expect just_over.risk(held).is_near(2.025e-7 * amount, 0.01e-7 * amount)
 }
 
 type Series = Int where 2 <= it <= 10
@@ -110,14 +105,15 @@ test "a hedge of one series with two that are pegged to it has no risk either" {
 // Its risk counts as 0, but no valid table gives it less than the difference of its amounts.
 test "a peg's hedge whose amounts differ by a trace needs a floor" {
   uneven = Exposure { name: "uneven", amounts: [("euro", 1e6), ("krone", -999_999.9)] }
-  expect encode(pegged_at(1.0), [uneven], everyday) fails :risk_missed("uneven")
-  expect encode(pegged_at(1.0), [uneven], Tolerance { ..everyday, risk_floor: 1.0 }) succeeds
+  source = pair_and_brent("euro", "krone", 1.0)
+  expect encode(source, [uneven], everyday) fails :risk_missed("uneven")
+  expect encode(source, [uneven], Tolerance { ..everyday, risk_floor: 1.0 }) succeeds
 }
 
 // The limit on noise is about 0.2 for these amounts.
 test "a small risk counts as 0 in the original, and never in the restored table" {
   source = Table.new(["euro", "krone"], [[1.0, 1.0], [1.0, 1.0]])
-  restored = encode(source, [], Tolerance { risk: 0.0, correlation: 0.0 }).restored
+  restored = encode(source, [], exactly).restored
   uneven = Exposure { name: "uneven", amounts: [("euro", 1e6), ("krone", -999_999.9)] }
   expect source.risk(uneven) == 0.0
   expect restored.risk(uneven).to_fixed(6) == "0.100000"

@@ -2,23 +2,24 @@
 
 import corrpack { Exposure, Table, Tolerance, encode }
 import random
-import ./room { curves, names_for, spread, table_of }
+import ./requests { spread }
+import ./tables { names_for, table_of, with_followers }
 
 test "a correlation that can't be kept isn't blamed on an exposure" {
   opposed = Table.new(names_for(3), table_of(3, (_, _) => -1.0))
-  expect encode(opposed, [spread(1, 2)], Tolerance { risk: 0.2, correlation: 0.6 }) succeeds
+  expect encode(opposed, [spread("s1", "s2")], Tolerance { risk: 0.2, correlation: 0.6 }) succeeds
 
   too_tight = Tolerance { risk: 0.2, correlation: 0.4 }
-  expect encode(opposed, [spread(1, 2)], too_tight) fails :correlation_missed(_, _)
+  expect encode(opposed, [spread("s1", "s2")], too_tight) fails :correlation_missed(_, _)
 }
 
 test "a peg's hedge that has no floor isn't blamed on anything else" {
   source = Table.new(names_for(4), table_of(4, (i, j) => if i + j == 1 { 1.0 } else { -1.0 }))
   tolerance = Tolerance { risk: 0.2, correlation: 0.6 }
-  expect encode(source, [spread(2, 3)], tolerance) succeeds
+  expect encode(source, [spread("s2", "s3")], tolerance) succeeds
 
-  peg = Exposure { ..spread(0, 1), name: "peg" }
-  exposures: List<Exposure> = each([peg], [spread(2, 3), peg], [peg, spread(2, 3)])
+  peg = Exposure { ..spread("s0", "s1"), name: "peg" }
+  exposures: List<Exposure> = each([peg], [spread("s2", "s3"), peg], [peg, spread("s2", "s3")])
   expect encode(source, exposures, tolerance) fails :risk_missed("peg")
 }
 
@@ -28,7 +29,7 @@ type Series = Int where 2 <= it <= 10
 // spreads have room enough.
 test "a refusal names the one obstacle, wherever it is among the rest" (others: Series, seed: u16) {
   var rng = random.new(seed)
-  (valid, followers) = curves(others, edit rng)
+  (valid, followers) = with_followers(others, edit rng)
   noise = List.filled_by(others, _ => rng.normal())
 
   // The first two disagree about the third by twice the gap. A gap of 0.2 can be mended, but only
@@ -45,8 +46,8 @@ test "a refusal names the one obstacle, wherever it is among the rest" (others: 
 
   source = Table.new(names_for(rows.size), rows)
   tolerance = Tolerance { risk: 0.01, correlation: 0.12, risk_floor: 1e3 }
-  var exposures = followers.map(row => spread(3 + row, 2 + row))
-  exposures.push(Exposure { ..spread(0, 1), name: "obstacle" })
+  var exposures = followers.map(row => spread("s{3 + row}", "s{2 + row}"))
+  exposures.push(Exposure { ..spread("s0", "s1"), name: "obstacle" })
   rng.shuffle(edit exposures)
   if gap == 1.0 {
     expect encode(source, exposures, tolerance) fails :correlation_missed(_, _)

@@ -5,14 +5,10 @@ import corrpack { Exposure, Table, Tolerance, decode, encode }
 import math
 import random
 import ./plain
+import ./requests { spread }
+import ./tables { correlations_of, names_for, table_of, with_followers }
 
 const share = 0.9
-
-pub fn names_for(size: Size) -> List<Text> { List.filled_by(size, row => "s{row}") }
-
-pub fn table_of(size: Size, entry: fn(Int, Int) -> F64) -> List<List<F64>> {
-  List.filled_by(size, i => List.filled_by(size, j => if i == j { 1.0 } else { entry(i, j) }))
-}
 
 pub fn expect_success(rows: [List<F64>], exposures: [Exposure], tolerance: Tolerance) {
   names = names_for(rows.size)
@@ -48,11 +44,6 @@ fn valid_table(hedge: [F64], rank: Size, edit rng: random.Rng) -> List<List<F64>
 
   // Scaling the series changes the sizes of the hedge's amounts, but not their signs.
   correlations_of(vectors)
-}
-
-pub fn correlations_of(vectors: [List<F64>]) -> List<List<F64>> {
-  lengths = vectors.map(vector => math.dot(vector, vector).sqrt())
-  table_of(vectors.size, (i, j) => math.dot(vectors[i], vectors[j]) / (lengths[i] * lengths[j]))
 }
 
 type Series = Int where 3 <= it <= 10
@@ -134,14 +125,10 @@ test "a repair carries on when nothing is pushing back" {
   })
 }
 
-pub fn spread(long: Int, short: Int) -> Exposure {
-  Exposure { name: "spread", amounts: [("s{long}", 1e6), ("s{short}", -1e6)] }
-}
-
 // With 0.2 for both of the third series' correlations, the table is valid.
 test "a close hedge is kept though its two series disagree about a third" {
   rows: List<List<F64>> = [[1.0, 0.9999, 0.4], [0.9999, 1.0, 0.0], [0.4, 0.0, 1.0]]
-  expect_success(rows, [spread(0, 1)], Tolerance { risk: 0.01, correlation: 0.2 / share })
+  expect_success(rows, [spread("s0", "s1")], Tolerance { risk: 0.01, correlation: 0.2 / share })
 }
 
 // The spread lets its correlation move by about 1e-7, which is only a few of a loading's steps.
@@ -149,29 +136,12 @@ test "a close hedge is kept when the repaired vectors are rounded" {
   angles = [0.0, 0.99994.acos(), 0.4449, 0.0184]
   rows =
     table_of(4, (i, j) => (angles[i] - angles[j]).cos().round_to(if i + j == 1 { 5 } else { 3 }))
-  expect_success(rows, [spread(0, 1)], Tolerance { risk: 0.001, correlation: 0.0006 })
-}
-
-// Returns a valid table of forward curves, and the rows that closely follow the one before.
-pub fn curves(size: Size, edit rng: random.Rng) -> (List<List<F64>>, List<Int>) {
-  rank = rng.between(2, size + 2)
-  closeness = 0.1.pow(1.0 + 2.0 * rng.float())
-  var vectors = List<List<F64>>(), followers = List<Int>()
-  for row in 0..size {
-    if row > 0 and rng.below(2) == 0 {
-      vectors.push(vectors[row - 1].map(loading => loading + closeness * rng.normal()))
-      followers.push(row)
-    } else {
-      vectors.push(List.filled_by(rank, _ => rng.normal()))
-    }
-  }
-
-  (correlations_of(vectors), followers)
+  expect_success(rows, [spread("s0", "s1")], Tolerance { risk: 0.001, correlation: 0.0006 })
 }
 
 test "it's enough too when the samples are close hedges" (size: Series, digits: Digits, seed: u16) {
   var rng = random.new(seed)
-  (valid, followers) = curves(size, edit rng)
+  (valid, followers) = with_followers(size, edit rng)
 
   // A spread's own correlation moves far less than the others, so that it stays a close hedge.
   distance = 0.1.powi(digits) * (0.1 + 0.9 * rng.float())
@@ -189,7 +159,7 @@ test "it's enough too when the samples are close hedges" (size: Series, digits: 
   risk_floor = each(0.0, 1e3)
   var exposures = List<Exposure>(), risk = 0.0
   for row in followers {
-    exposure = spread(row, row - 1)
+    exposure = spread("s{row}", "s{row - 1}")
     before = plain.variance(names, rows, exposure).sqrt()
     if before < 1e4 and risk_floor == 0.0 { continue }
     moved = max((plain.variance(names, valid, exposure).sqrt() - before).abs(), share * 10.0)
@@ -205,7 +175,7 @@ test "it's enough too when the samples are close hedges" (size: Series, digits: 
 // settling stretches vectors that it should turn, or doesn't get its last try.
 test "a repair can use nearly all of each tolerance" {
   rows: List<List<F64>> = [[1.0, 0.99, -0.3], [0.99, 1.0, -0.7], [-0.3, -0.7, 1.0]]
-  expect_success(rows, [spread(0, 1)], Tolerance { risk: 0.001, correlation: 0.14 })
+  expect_success(rows, [spread("s0", "s1")], Tolerance { risk: 0.001, correlation: 0.14 })
 }
 
 // These were refused, though a valid table of two factors is within 90% of each limit. The tenth
@@ -217,5 +187,5 @@ test "it's enough at a correlation of 1e-6, where rounding is too coarse for a c
     (-0.6733821899617575, -0.6631664855560679, 0.9999058635201571, 0.0007287960750637616),
   )
   rows: List<List<F64>> = [[1.0, first, second], [first, 1.0, close], [second, close, 1.0]]
-  expect_success(rows, [spread(2, 1)], Tolerance { risk, correlation: 1e-6 })
+  expect_success(rows, [spread("s2", "s1")], Tolerance { risk, correlation: 1e-6 })
 }

@@ -1,39 +1,11 @@
 // A restored table as comma-separated text, read back as a spreadsheet would.
 
-import corrpack { Guarantee, PackedTable, Problem, Table, Tolerance, decode, encode, to_csv }
-import csv
+import corrpack { PackedTable, Problem, Table, Tolerance, decode, encode, to_csv }
 import random
+import ./reader
+import ./requests { guaranteed }
+import ./tables { names_for, restore, table_of, with_hedges }
 import ../samples/market { Market }
-import ./exact
-import ./room { names_for, table_of }
-import ./tables { restore, with_hedges }
-
-// Holds the text to every rule but nearness, using only another package's reader.
-pub fn expect_promises(restored: PackedTable, decimals: Int) {
-  written = to_csv(restored, decimals)
-  lines = csv.rows(written.text, ',')
-  expect lines.size == restored.size() + 1 and written.text.ends_with("\n")
-  expect lines[0][0] == "series" and lines[0][1..] == restored.names()
-
-  var steps = List<List<Int>>(), most = 0.0
-  for row, line in lines[1..] {
-    expect line.size == lines.size and line[0] == restored.names()[row]
-    expect line[row + 1] == "1.{"0".repeat(decimals)}"
-    for column, cell in line[1..] {
-      expect cell == lines[column + 1][row + 1]
-      entry = cell.to_float() else panic("it isn't a number")
-      expect cell == "{if entry < 0.0 { "-" } else { "" }}{entry.abs().to_fixed(decimals)}"
-
-      correlation = restored.correlation(line[0], lines[0][column + 1]) else panic("no such series")
-      most = max(most, (entry - correlation).abs())
-    }
-
-    steps.push(line[1..].map(cell => cell.replace(".", "").to_int() else panic("it's a number")))
-  }
-
-  expect most <= written.footnote <= most + 3e-16
-  expect exact.is_valid(steps)
-}
 
 fn first_day() -> PackedTable {
   restore(
@@ -137,7 +109,7 @@ const pieces: List<Text> = [",", "\"", "\r", "\n", " ", "é", "series"]
 test "any names head their own rows and columns" (odd: [List<Piece>; 4], other: Text, seed: u8) {
   var rng = random.new(seed)
   names = Set.of(odd.map(name => name.map(at => pieces[at]).join("")) + [other]).keys()
-  expect_promises(restore(names, with_hedges(names.size, 8, 1.0, edit rng).rows()), 3)
+  reader.expect_promises(restore(names, with_hedges(names.size, 8, 1.0, edit rng).rows()), 3)
 }
 
 test "the text of a table with close hedges keeps every promise" (
@@ -146,12 +118,10 @@ test "the text of a table with close hedges keeps every promise" (
   seed: u16,
 ) {
   var rng = random.new(seed)
-  expect_promises(with_hedges(size, 3, each(1.0, 0.01), edit rng), decimals)
+  reader.expect_promises(with_hedges(size, 3, each(1.0, 0.01), edit rng), decimals)
 }
 
 test "so does that of a guaranteed market with more series than days" {
-  guarantee = Guarantee { share: 0.05, floor: 0.001 }
-  tolerance = Tolerance { risk: 0.01, correlation: 0.1, guarantee }
-  restored = encode(Market.new(30, 15).correlations(), [], tolerance).restored
-  expect_promises(restored, each(1..=9))
+  restored = encode(Market.new(30, 15).correlations(), [], guaranteed).restored
+  reader.expect_promises(restored, each(1..=9))
 }

@@ -7,7 +7,7 @@
 import codec
 import corrpack { PackedTable, decode, needs_yesterday }
 import sha256
-import ./text
+import ./reader
 
 const files = embed "version_1/"
 
@@ -32,7 +32,7 @@ fn expect_chain(days: [Day]) {
     restored = decode(bytes, restored)
     expect digest(restored) == day.digest
     expect restored.guarantee() is none
-    text.expect_promises(restored, 2)
+    reader.expect_promises(restored, 2)
   }
 }
 
