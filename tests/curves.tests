@@ -3,8 +3,8 @@
 
 import corrpack { Exposure, Tolerance }
 import random
+import ./trips { expect_success }
 import ../samples/smooth { curves, spreads_and_butterflies }
-import ./room { expect_success }
 
 fn with_entry(take rows: List<List<F64>>, i: Size, j: Size, entry: F64) -> List<List<F64>> {
   (rows[i][j], rows[j][i]) = (entry, entry)

@@ -1,21 +1,8 @@
-import corrpack { Exposure, Table, Tolerance, decode, encode }
+import corrpack { Exposure, Table, Tolerance, encode }
 import ./plain
 import ./requests { everyday }
+import ./trips { round_trip }
 import ../samples/market { Market }
-
-// Returns the number of bytes.
-fn round_trip(
-  names: [Text],
-  rows: [List<F64>],
-  exposures: [Exposure],
-  tolerance: Tolerance,
-) -> Size {
-  encoded = encode(Table.new(names, rows), exposures, tolerance)
-  restored = decode(encoded.bytes)
-  expect restored.rows() == encoded.restored.rows()
-  plain.expect_promises(restored, names, rows, exposures, tolerance)
-  encoded.bytes.size
-}
 
 type Series = Int where 1 <= it <= 12
 type Window = Int where 1 <= it <= 30
@@ -71,7 +58,7 @@ test "a table that rounding made impossible comes back valid" {
 test "a noisy market takes a few factors, and under a byte for each correlation" {
   market = Market.new(48)
   exposures = market.exposures(24)
-  expect round_trip(market.names, market.rows(), exposures, everyday) < 48 * 47 / 2
+  expect round_trip(market.names, market.rows(), exposures, everyday).bytes.size < 48 * 47 / 2
   expect encode(market.correlations(), exposures, everyday).restored.factor_count() <= 11
 }
 

@@ -1,11 +1,10 @@
 // Asking for a guarantee, and reading it back.
 
-import corrpack { Exposure, Guarantee, PackedTable, Table, Tolerance, decode, encode, verify }
-import ./plain
+import corrpack { Exposure, Guarantee, Table, Tolerance, decode, encode, verify }
 import ./ports { between_ports, expect_ports_guaranteed, ports }
 import ./requests { everyday, guaranteed, spread, usual_guarantee }
 import ./tables { pair_and_brent }
-import ./worst
+import ./trips { round_trip }
 import ../samples/market { Market }
 
 test "a spread that wasn't a sample is lost without a guarantee, and kept with one" {
@@ -72,23 +71,6 @@ test "guaranteed bytes are refused if any bit is flipped, or if they're cut shor
   }
 
   for size in 0..bytes.size { expect decode(bytes[..size]) fails _ }
-}
-
-// Encodes a day, and holds what its bytes decode to against every limit.
-pub fn round_trip(
-  names: [Text],
-  rows: [List<F64>],
-  exposures: [Exposure],
-  tolerance: Tolerance,
-  yesterday: PackedTable = PackedTable.empty(),
-) -> PackedTable {
-  source = Table.new(names, rows)
-  restored = decode(encode(source, exposures, tolerance, yesterday).bytes, yesterday)
-  plain.expect_promises(restored, names, rows, exposures, tolerance)
-  expect restored.guarantee() == tolerance.guarantee
-  expect verify(restored, source, exposures, tolerance) succeeds
-  if tolerance.guarantee is some(guarantee) { worst.expect_guarantee(guarantee, restored, rows) }
-  restored
 }
 
 type Series = Int where 1 <= it <= 8

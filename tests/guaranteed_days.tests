@@ -1,9 +1,9 @@
 import corrpack { Exposure, Guarantee, PackedTable, Table, decode, encode, needs_yesterday }
 import random
-import ./guarantee { round_trip }
 import ./ports { between_ports, expect_ports_guaranteed, ports }
 import ./requests { everyday, guaranteed }
 import ./tables { excerpt }
+import ./trips { round_trip }
 import ../samples/market { Market }
 
 test "each day has just the guarantee that was asked for that day" {
@@ -84,6 +84,6 @@ test "each day's guarantee holds, whatever changes between days" (events: Events
 
     (names, rows) = excerpt(market, series)
     book = Exposure { name: "book", amounts: names.map(name => (name, rng.normal())) }
-    yesterday = round_trip(names, rows, [book], tolerance, yesterday)
+    yesterday = round_trip(names, rows, [book], tolerance, yesterday).restored
   }
 }

@@ -2,9 +2,9 @@
 
 import corrpack { Guarantee, Table, Tolerance, encode }
 import random
-import ./guarantee { round_trip }
 import ./requests { spread }
 import ./tables { names_for, table_of }
+import ./trips { expect_success, round_trip }
 import ../samples/market { Market }
 
 fn with_floor(floor: F64, share: F64 = 0.05, correlation: F64 = 0.1) -> Tolerance {
@@ -15,7 +15,7 @@ fn with_floor(floor: F64, share: F64 = 0.05, correlation: F64 = 0.1) -> Toleranc
 test "three series that are too opposed need a floor, whatever the share" {
   rows = table_of(3, (_, _) => -0.51)
   share = each(0.05, 0.001, 0.99)
-  _ = round_trip(names_for(3), rows, [], with_floor(each(0.3, 0.145), share))
+  expect_success(rows, [], with_floor(each(0.3, 0.145), share))
 
   source = Table.new(names_for(3), rows)
   expect encode(source, [], with_floor(0.1, share)) fails :guarantee_missed
@@ -34,7 +34,7 @@ test "a singular table whose entries were rounded is guaranteed, with a floor to
 
 test "a table that needs a whole repair can be guaranteed" {
   rows: List<List<F64>> = [[1.0, 0.9999, 0.4], [0.9999, 1.0, 0.0], [0.4, 0.0, 1.0]]
-  _ = round_trip(names_for(3), rows, [spread("s0", "s1")], with_floor(0.7, 0.05, 0.23))
+  expect_success(rows, [spread("s0", "s1")], with_floor(0.7, 0.05, 0.23))
 }
 
 // A diagonal that's off by 1e-6 takes up all of a floor of 0.001, unless the rest follows it.

@@ -3,9 +3,9 @@
 import corrpack { Exposure, PackedTable, Table, Tolerance, decode, encode }
 import math
 import random
-import ./guarantee { round_trip }
 import ./requests { everyday, exactly, guaranteed }
 import ./tables { names_for, pair_and_brent }
+import ./trips { round_trip }
 
 const hedge = Exposure { name: "peg", amounts: [("euro", 1e6), ("krone", -1e6)] }
 
@@ -84,7 +84,7 @@ test "pegs that are estimated in floats keep their hedges, day after day" (
       List.filled_by(size, j => math.dot(moves[i], moves[j]) / (lengths[i] * lengths[j]))
     })
 
-    yesterday = round_trip(names, rows, samples, tolerance, yesterday)
+    yesterday = round_trip(names, rows, samples, tolerance, yesterday).restored
     expect samples.all(sample => yesterday.risk(sample) == 0.0)
   }
 }
@@ -99,7 +99,8 @@ test "a hedge of one series with two that are pegged to it has no risk either" {
   ]
 
   both = Exposure { name: "both", amounts: [("s1", 2e6), ("s2", -1e6), ("s3", -1e6)] }
-  expect round_trip(names_for(4), rows, [both], each(everyday, guaranteed)).risk(both) == 0.0
+  restored = round_trip(names_for(4), rows, [both], each(everyday, guaranteed)).restored
+  expect restored.risk(both) == 0.0
 }
 
 // Its risk counts as 0, but no valid table gives it less than the difference of its amounts.

@@ -1,20 +1,15 @@
 // How much room the search needs. If some valid table is within 90% of each tolerance, encoding has
 // to succeed, however impossible the original is.
 
-import corrpack { Exposure, Table, Tolerance, decode, encode }
+import corrpack { Exposure, Table, Tolerance, encode }
 import math
 import random
 import ./plain
 import ./requests { spread }
 import ./tables { correlations_of, names_for, table_of, with_followers }
+import ./trips { expect_success }
 
 const share = 0.9
-
-pub fn expect_success(rows: [List<F64>], exposures: [Exposure], tolerance: Tolerance) {
-  names = names_for(rows.size)
-  restored = decode(encode(Table.new(names, rows), exposures, tolerance).bytes)
-  plain.expect_promises(restored, names, rows, exposures, tolerance)
-}
 
 test "three series that are all opposed" {
   correlation = each(0.56, 0.6, 0.8, 1.0)
