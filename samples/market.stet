@@ -70,3 +70,17 @@ pub fn Market.exposures(self, count: Size, seed: Int = 1) -> List<Exposure> {
     Exposure { name: "book {number}", amounts: held.map(name => (name, 1e5 * rng.normal())) }
   })
 }
+
+// Pegs one series to another in a table's rows. With a sign of -1, it moves the opposite way.
+pub fn with_peg(
+  take rows: List<List<F64>>,
+  leader: Size,
+  follower: Size,
+  sign: F64 = 1.0,
+) -> List<List<F64>> {
+  // A market's diagonal may be a hair off 1, and the peg's correlation is copied from it.
+  rows[leader][leader] = 1.0
+  for edit row in rows { row[follower] = sign * row[leader] }
+  rows[follower] = rows[leader].map(entry => sign * entry)
+  rows
+}

@@ -1,7 +1,7 @@
 // Guarantees large tables, including singular ones, and asks them about unforeseen exposures.
 
 import corrpack { Exposure, Guarantee, PackedTable, Table, Tolerance }
-import ../samples/market { Market }
+import ../samples/market { Market, with_peg }
 
 const tolerance = Tolerance {
   risk: 0.01,
@@ -42,10 +42,7 @@ fn main() {
 
   // This has more series than days, and a peg whose hedge is a sample with no floor.
   short = Market.new(200, 50)
-  var rows = short.rows()
-  rows[150][150] = 1.0
-  for edit row in rows { row[151] = row[150] }
-  rows[151] = copy rows[150]
+  rows = with_peg(short.rows(), 150, 151)
   peg = Exposure { name: "peg", amounts: [(short.names[150], 1e6), (short.names[151], -1e6)] }
   _ = archive(Table.new(short.names, rows), [peg], short.exposures(30), PackedTable.empty())
 }

@@ -1,7 +1,7 @@
 // Writes large tables as text. slow/mended.stet has the slowest case.
 
 import corrpack { Exposure, Table, Tolerance }
-import ../samples/market { Market }
+import ../samples/market { Market, with_peg }
 import ../samples/spreadsheet { check }
 
 fn main() {
@@ -11,9 +11,7 @@ fn main() {
   check(plain, 9, 5.001e-10)
 
   // The last series is pegged to the first. Its hedge has no variance, which is no reason to mend.
-  var rows = plain.rows()
-  for edit row in rows { row[999] = row[0] }
-  rows[999] = copy rows[0]
+  rows = with_peg(plain.rows(), 0, 999)
   peg = Exposure { name: "peg", amounts: [(market.names[0], 1e6), (market.names[999], -1e6)] }
   check(corrpack.encode(Table.new(market.names, rows), [peg], tolerance).restored, 4, 5.001e-5)
 

@@ -1,8 +1,9 @@
 import corrpack { Exposure, Table, Tolerance, encode }
 import ./plain
 import ./requests { everyday }
+import ./tables { excerpt }
 import ./trips { round_trip }
-import ../samples/market { Market }
+import ../samples/market { Market, with_peg }
 
 type Series = Int where 1 <= it <= 12
 type Window = Int where 1 <= it <= 30
@@ -86,11 +87,8 @@ test "a perfect hedge between pegged series keeps a risk of exactly 0" (seed: u8
   sign = each(1.0, -1.0)
   market = Market.new(6, 250, seed)
   names = market.names + ["pegged"]
-  var rows = market.rows()
-  for edit row in rows { row.push(sign * row[4]) }
-  rows[4][4] = 1.0
-  rows[4][6] = sign
-  rows.push(rows[4].map(entry => sign * entry))
+  (_, with_copy) = excerpt(market, [0, 1, 2, 3, 4, 5, 4])
+  rows = with_peg(with_copy, 4, 6, sign)
 
   hedge = Exposure { name: "peg", amounts: [(names[4], 5e6), ("pegged", -sign * 5e6)] }
   _ = round_trip(names, rows, market.exposures(3) + [hedge], everyday)

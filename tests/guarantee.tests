@@ -5,7 +5,7 @@ import ./ports { between_ports, expect_ports_guaranteed, ports }
 import ./requests { everyday, guaranteed, spread, usual_guarantee }
 import ./tables { pair_and_brent }
 import ./trips { round_trip }
-import ../samples/market { Market }
+import ../samples/market { Market, with_peg }
 
 test "a spread that wasn't a sample is lost without a guarantee, and kept with one" {
   expect encode(ports(), [], everyday).restored.risk(between_ports()) == 0.0
@@ -100,17 +100,8 @@ test "a table with no close hedge needs no floor" {
 test "a peg doesn't make the other series cost more" {
   market = Market.new(40)
   without_peg = encode(market.correlations(), [], guaranteed).bytes.size
-  rows = with_peg(market, 1.0)
+  rows = with_peg(market.rows(), 0, 1)
   expect encode(Table.new(market.names, rows), [], guaranteed).bytes.size < without_peg * 11 / 10
-}
-
-// Returns a market's rows, with the second series pegged to the first.
-fn with_peg(market: Market, sign: F64) -> List<List<F64>> {
-  var rows = market.rows()
-  rows[0][0] = 1.0
-  for edit row in rows { row[1] = sign * row[0] }
-  rows[1] = rows[0].map(entry => sign * entry)
-  rows
 }
 
 type FineDigits = Int where 2 <= it <= 9
@@ -124,7 +115,7 @@ test "samples that can be kept without a guarantee can be kept with one" (
 ) {
   market = Market.new(6, window, seed)
   sign = each(1.0, -1.0)
-  rows = with_peg(market, sign)
+  rows = with_peg(market.rows(), 0, 1, sign)
   peg = Exposure { name: "peg", amounts: [(market.names[0], 1e6), (market.names[1], -sign * 1e6)] }
   exposures = market.exposures(2, seed) + each([], [peg])
   others = Tolerance { risk: 0.1.powi(risk), correlation: 0.1.powi(entry) }
