@@ -1,5 +1,5 @@
-import corrpack { Exposure, PackedTable, Table, Tolerance, decode, encode, needs_yesterday }
-import random
+import corrpack { PackedTable, Table, Tolerance, decode, encode, needs_yesterday }
+import ./events { Event, Setting, expect_each_day_kept }
 import ./plain
 import ./requests { everyday }
 import ./tables { excerpt }
@@ -93,36 +93,18 @@ test "a skipped day is noticed" {
   expect decode(last) fails :wrong_yesterday
 }
 
-type Event = quiet_day | add_series | drop_series | reorder | new_market | tighten | loosen
 type Events = List<Event> where it.size <= 10
 
 test "the promises hold on each day, whatever changes between days" (events: Events, seed: u8) {
-  var rng = random.new(seed), market = Market.new(16, 20, seed), tolerance = everyday
-  var series: List<Int> = [0, 1, 2, 3, 4, 5], next_series = 6, yesterday = PackedTable.empty()
-  for event in events {
-    match event {
-      :quiet_day => market.next_day()
-      :add_series => {
-        series.insert(rng.below(series.size + 1), next_series)
-        next_series += 1
-      }
-      :drop_series => if not series.is_empty() { _ = series.remove(rng.below(series.size)) }
-      :reorder => rng.shuffle(edit series)
-      :new_market => market = Market.new(16, 20, rng.below(1_000))
-      :tighten => tolerance = Tolerance { risk: 1e-4, correlation: 1e-3 }
-      :loosen => tolerance = everyday
-    }
-
-    (names, rows) = excerpt(market, series)
-    exposures = List.filled_by(3, number => Exposure {
-      name: "book {number}",
-      amounts: names.map(name => (name, rng.normal())),
-    })
-
-    bytes = encode(Table.new(names, rows), exposures, tolerance, yesterday).bytes
-    yesterday = decode(bytes, yesterday)
-    plain.expect_promises(yesterday, names, rows, exposures, tolerance)
+  setting = Setting {
+    market_size: 16,
+    window: 20,
+    first_series: 6,
+    books: 3,
+    first_tolerance: everyday,
   }
+
+  expect_each_day_kept(setting, events, seed, _ => Tolerance { risk: 1e-4, correlation: 1e-3 })
 }
 
 type Digits = Int where 1 <= it <= 6

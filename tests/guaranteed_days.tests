@@ -1,9 +1,9 @@
-import corrpack { Exposure, Guarantee, PackedTable, Table, decode, encode, needs_yesterday }
+import corrpack { Guarantee, PackedTable, Table, Tolerance, decode, encode, needs_yesterday }
 import random
+import ./events { Event, Setting, expect_each_day_kept }
 import ./ports { between_ports, expect_ports_guaranteed, ports }
 import ./requests { everyday, guaranteed }
 import ./tables { excerpt }
-import ./trips { round_trip }
 import ../samples/market { Market }
 
 test "each day has just the guarantee that was asked for that day" {
@@ -48,42 +48,20 @@ test "a market of 60 series averages well under 2 KB a day, in any order" {
   expect total_size / 5 < 1_200
 }
 
-type Event =
-  | quiet_day
-  | add_series
-  | drop_series
-  | reorder
-  | new_market
-  | new_guarantee
-  | drop_guarantee
-
 type Events = List<Event> where it.size <= 5
 
 // With a window of 6 days, the table turns singular as series are added.
 test "each day's guarantee holds, whatever changes between days" (events: Events, seed: u8) {
-  var rng = random.new(seed), market = Market.new(10, 6, seed), tolerance = guaranteed
-  var series: List<Int> = [0, 1, 2, 3, 4], next_series = 5, yesterday = PackedTable.empty()
-  for event in events {
-    match event {
-      :quiet_day => market.next_day()
-      :add_series => {
-        series.insert(rng.below(series.size + 1), next_series)
-        next_series += 1
-      }
-      :drop_series => _ = series.remove(rng.below(series.size))
-      :reorder => rng.shuffle(edit series)
-      :new_market => market = Market.new(10, 6, rng.below(1_000))
-      :new_guarantee => {
-        tolerance.guarantee = Guarantee {
-          share: 0.1.pow(0.1 + 2.9 * rng.float()),
-          floor: 0.1.pow(3.0 * rng.float()),
-        }
-      }
-      :drop_guarantee => tolerance = everyday
-    }
-
-    (names, rows) = excerpt(market, series)
-    book = Exposure { name: "book", amounts: names.map(name => (name, rng.normal())) }
-    yesterday = round_trip(names, rows, [book], tolerance, yesterday).restored
+  setting = Setting {
+    market_size: 10,
+    window: 6,
+    first_series: 5,
+    books: 1,
+    first_tolerance: guaranteed,
   }
+
+  expect_each_day_kept(setting, events, seed, rng => {
+    share = 0.1.pow(0.1 + 2.9 * rng.float())
+    Tolerance { ..everyday, guarantee: Guarantee { share, floor: 0.1.pow(3.0 * rng.float()) } }
+  })
 }
