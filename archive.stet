@@ -27,7 +27,17 @@ import ./range_coder { Number, NumberOdds, Odds, Reader, Unreadable, Writer }
 const signature = "CT"
 const plain_version = 1
 const guaranteed_version = 2
+
+// Where each field of the header starts, and where the header ends, before any fingerprint.
+const version_at = 2
+const builds_on_at = 3
+const plain_header_size = 4
+const share_at = plain_header_size
+const floor_at = share_at + 8
+const guaranteed_header_size = floor_at + 8
+
 const fingerprint_size = 8
+const checksum_size = 4
 
 // A step at this level is as long as the longest vector.
 pub const coarsest_level = 26
@@ -98,7 +108,8 @@ pub fn write(names: [Text], changes: [Change], yesterday: PackedTable) -> List<u
   bytes
 }
 
-// The guarantee that a header holds. Yesterday's table has no say in it.
+// The guarantee that a header holds. Yesterday's table has no say in it. This spells out its own
+// offsets, or a slip in the constants would change the claims along with the code.
 pub spec fn guarantee_in(bytes: [u8]) -> Guarantee? {
   if bytes.size < 20 or bytes[2] != 2 { return none }
   Guarantee { share: F64.from_bits(bytes.load_le64(4)), floor: F64.from_bits(bytes.load_le64(12)) }
@@ -106,15 +117,15 @@ pub spec fn guarantee_in(bytes: [u8]) -> Guarantee? {
 
 // Adds a guarantee to bytes that `write` returned.
 pub fn with_guarantee(plain: [u8], guarantee: Guarantee) -> List<u8> {
-  require plain.size >= 8
+  require plain.size >= plain_header_size + checksum_size
 
   claim identical(guarantee_in(result), guarantee)
 
   var bytes = copy signature.bytes
-  bytes.extend([guaranteed_version, plain[3]])
+  bytes.extend([guaranteed_version, plain[builds_on_at]])
   bytes.put_le64(guarantee.share.bits())
   bytes.put_le64(guarantee.floor.bits())
-  bytes.extend(plain[4..plain.size - 4])
+  bytes.extend(plain[plain_header_size..plain.size - checksum_size])
   bytes.put_le32(crc.crc32(0, bytes))
   bytes
 }
@@ -147,29 +158,37 @@ fn open(bytes: [u8]) -> Parts fails DecodeError {
   claim if succeeds { identical(result.guarantee, guarantee_in(bytes)) }
 
   if not bytes.starts_with(signature) { fail DecodeError.not_a_table }
-  if bytes.size < 8 { fail DecodeError.damaged }
-  version = bytes[2]
+  if bytes.size < plain_header_size + checksum_size { fail DecodeError.damaged }
+  version = bytes[version_at]
   if version != plain_version and version != guaranteed_version {
     fail DecodeError.unknown_version(version)
   }
 
-  end = bytes.size - 4
-  if bytes.load_le32(end) != crc.crc32(0, bytes[..end]) or bytes[3] > 1 { fail DecodeError.damaged }
-  fingerprint_start = if version == guaranteed_version { 20 } else { 4 }
-  start = fingerprint_start + Int(bytes[3]) * fingerprint_size
+  end = bytes.size - checksum_size
+  if bytes.load_le32(end) != crc.crc32(0, bytes[..end]) { fail DecodeError.damaged }
+  builds_on = bytes[builds_on_at]
+  if builds_on > 1 { fail DecodeError.damaged }
+
+  header_size = if version == guaranteed_version {
+    guaranteed_header_size
+  } else {
+    plain_header_size
+  }
+
+  start = header_size + Int(builds_on) * fingerprint_size
   if start > end { fail DecodeError.damaged }
 
   var guarantee: ValidGuarantee? = none
   if version == guaranteed_version {
     stored = Guarantee {
-      share: F64.from_bits(bytes.load_le64(4)),
-      floor: F64.from_bits(bytes.load_le64(12)),
+      share: F64.from_bits(bytes.load_le64(share_at)),
+      floor: F64.from_bits(bytes.load_le64(floor_at)),
     }
 
     guarantee = ValidGuarantee.of(stored) else fail DecodeError.damaged
   }
 
-  Parts { guarantee, fingerprint: bytes[fingerprint_start..start], body: bytes[start..end] }
+  Parts { guarantee, fingerprint: bytes[header_size..start], body: bytes[start..end] }
 }
 
 // Nothing is reserved for the counts that the input gives, so memory only grows as bytes are read.
