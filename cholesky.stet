@@ -1,4 +1,5 @@
-// Factors that explain all of a table, and leave no series any variation of its own.
+// Factors that explain all of a table, and leave no series any variation of its own. Unlike a root
+// in roots.stet, they're found for any table, even a singular or an impossible one.
 
 import math
 import ./directions { Directions }

@@ -3,6 +3,9 @@
 // Every vector starts as its base, which costs nothing to store. While a correlation, a risk or the
 // guarantee is out of tolerance, the vectors that are most to blame are rounded again with a finer
 // step.
+//
+// Some limits need more than the finest step. For those, `with_full_length` and `split_finely`
+// first give the vectors extra factors, which make up for what that step would lose.
 
 import math
 import ./archive { Change, Code, Level }

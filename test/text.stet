@@ -1,4 +1,4 @@
-// Writes large tables as text. slow/mended.stet has the slowest case.
+// Writes large tables as text. slow/mended.stet has one of 1,000 series that has to be mended.
 
 import corrpack { Exposure, Table, Tolerance }
 import ../samples/market { Market, with_peg }

@@ -66,6 +66,7 @@ fn expect_strips_kept(months: Size, risk: F64) {
   expect_success(rows, strips, Tolerance { risk: 10.1 / risk, correlation: 0.34 })
 }
 
+// Shared among so many entries, the limit leaves each less room than one step of a loading.
 test "a close hedge of 40 series is kept within a tight limit" {
   set_time_limit(120s)
   expect_strips_kept(40, 10_500.0)

@@ -127,7 +127,9 @@ test "samples that can be kept without a guarantee can be kept with one" (
 }
 
 // In each table, two series differ by too little for Cholesky's method to see, and yet by enough to
-// spoil the sample. Both were refused.
+// spoil the sample. In the first, b and c are pegged but disagree about a by 3e-10. Their vectors
+// can then round apart, though their hedge has to keep a risk of exactly 0. In the second, a and b
+// are all but pegged and disagree about c by 2e-8, and the sample lets b's entry move by only 6e-9.
 test "samples are kept beside two series that are all but equal" {
   (first, second, between, amount, risk) = each(
     (0.9996404411165257, 0.99964044083455, 1.0, -1e6, 0.01),

@@ -98,7 +98,8 @@ test "a peg's hedge is kept within its floor while the rest of the table is repa
   expect_success(rows, [peg], Tolerance { risk: 0.01, correlation: 0.6, risk_floor: 1e3 })
 }
 
-// The search passes through a valid table that's out of tolerance, and once took that for hopeless.
+// Unless settling ends them first, the rounds reach a valid table that's out of tolerance. Their
+// push is then nothing, and rounding could make the request look hopeless.
 test "a repair carries on when nothing is pushing back" {
   (a, b) = (-0.8940713852125816, 0.9503625493812624)
   rows: List<List<F64>> = [[1.0, -1.0, a], [-1.0, 1.0, b], [a, b, 1.0]]
@@ -173,8 +174,8 @@ test "a repair can use nearly all of each tolerance" {
   expect_success(rows, [spread("s0", "s1")], Tolerance { risk: 0.001, correlation: 0.14 })
 }
 
-// These were refused, though a valid table of two factors is within 90% of each limit. The tenth
-// that's left of the spread's limit is less than one step of a loading.
+// A valid table of two factors is within 90% of each limit. But the tenth that's left of the
+// spread's limit is less than one step of a loading, so rounding the vectors can break it.
 test "it's enough at a correlation of 1e-6, where rounding is too coarse for a close hedge" {
   (first, second, close, risk) = each(
     (-0.26652114446028813, -0.2780922954330426, 0.999927856396319, 0.0010894471586855073),
