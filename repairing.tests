@@ -1,6 +1,7 @@
 import random
 import ./exposure { Exposure }
 import ./original { Table }
+import ./packing { Bases, Packing }
 import ./tolerance { Tolerance }
 
 // With no limit on its rounds, this would never end otherwise.
@@ -45,4 +46,18 @@ test "it sees at once that a peg's two rows can't agree" {
 test "it soon sees that any close hedge's rows can't agree" {
   hedged = each(1.0, -1.0) * each(1.0, 1.0 - 5e-7)
   expect repair_torn(150, hedged, each(0.01, 0.05)) is none
+}
+
+// The spread's limit leaves less room than one step of a loading, so settling never finishes.
+test "without early steering, it splits the factors of a table that rounding would spoil" {
+  (a, b, close, risk) = each(
+    (-0.26652114446028813, -0.2780922954330426, 0.999927856396319, 0.0010894471586855073),
+    (0.5906559546513771, 0.5805470083240145, 0.9999224000881143, 0.0009757726506870805),
+    (-0.6733821899617575, -0.6631664855560679, 0.9999058635201571, 0.0007287960750637616),
+  )
+  source = Table.new(["a", "b", "c"], [[1.0, a, b], [a, 1.0, close], [b, close, 1.0]])
+  hedge = Exposure { name: "hedge", amounts: [("c", 1e6), ("b", -1e6)] }
+  goal = Goal.new(source, [hedge], Tolerance { risk, correlation: 1e-6 })
+  found = repair_nearby(goal, round_limit(3)) else panic("there's a valid table")
+  expect Packing.new(goal, found, Bases.zero(goal)).is_within_tolerance
 }
