@@ -214,7 +214,7 @@ A guarantee costs the cube of the number of series. The slowest valid table that
 
 An impossible table with a tight tolerance is slower and larger, as it may need a factor for most series. Encoding or refusing one took up to 8 s with 200 series, and up to 5 minutes with 1,000. A refusal takes several searches, to find what's in the way. Close hedges with almost no room can take ten times as long, since a search may then use all of its rounds. Forward curves with one stale correlation, whose spreads and butterflies are samples, took 0.15 s with 72 series and 3 minutes with 1,000.
 
-A valid table can be slow to refuse too. With 1,001 series and a tolerance of 0, it took from half a minute to a minute and a half.
+A valid table can be slow to refuse too. With 1,001 series and a tolerance of 0, it took from half a minute to a minute and a half. With a sample, and both `risk` and `correlation` at 0, it has taken two minutes.
 
 Writing 200 series as text takes about 5 ms, and 1,000 under half a second. If entries have to be moved, it takes about 0.25 s and 20 s. The slowest that were tried took about a minute, for 1,000 series with only three factors.
 
